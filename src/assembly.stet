@@ -58,10 +58,8 @@ pub fn Assembly.advance(edit self, now: Duration) {
   }
 }
 
-// Returns how long it's safe to wait for news.
-pub fn Assembly.time_to_wait(self) -> Duration {
-  if @expiries.peek() is some(next) { next.deadline - @now } else { forever }
-}
+// Returns the time by which `advance` has to be called again.
+pub fn Assembly.next_deadline(self) -> Duration { @expiries.peek()?.deadline else forever }
 
 // A command that's being stopped may still print or exit, and that's ignored.
 pub fn Assembly.record_output(edit self, run: RunId, take chunk: List<u8>) {

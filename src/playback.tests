@@ -13,7 +13,11 @@ pub fn prints(text: Str, at: Int) -> Script { Script { prints: [(at, text)], exi
 
 // `written` has each portion and its time, with a fallback as (name). `processes` has lines such as
 // "0 start scores" and "100 stop scores".
-pub data Playback { assembly: Assembly, written: List<(Int, Text)> = [], processes: List<Text> = [] }
+pub data Playback {
+  assembly: Assembly,
+  written: List<(Int, Text)> = [],
+  processes: List<Text> = [],
+}
 
 data Process { run: RunId, started: Int, script: Script }
 
@@ -29,10 +33,17 @@ pub fn play(page: Str, scripts: [(Text, Script)], deadline: Int = 1000) -> Playb
     for process in processes { deliver(process, now, edit assembly) }
 
     while assembly.next_portion() is some(portion) {
-      playback.written.push((now, portion.map(content => match content {
-        :bytes(bytes) => bytes.value.utf8_lossy()
-        :fallback(name) => "({name})"
-      }).join("")))
+      playback.written.push(
+        (
+          now,
+          portion
+            .map(content => match content {
+              :bytes(bytes) => bytes.value.utf8_lossy()
+              :fallback(name) => "({name})"
+            })
+            .join(""),
+        )
+      )
     }
 
     while assembly.next_to_stop() is some(run) {

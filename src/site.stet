@@ -1,0 +1,26 @@
+// The folder that a page is made from. It has page.html, fragments/ and fallbacks/.
+import exec
+import io
+import ./tags { Name, Request }
+
+pub type Site { folder: Path }
+
+pub fn Site.new(folder: Path) -> Site { Site { folder } }
+
+pub fn Site.page_file(self) -> Path { "{@folder}/page.html" }
+
+pub fn Site.read_fallback(self, name: Name) -> List<u8> { io.read("{@folder}/fallbacks/{name}") }
+
+// A fragment's output chooses requests, so only the programs in fragments/ can be started, and no
+// shell sees the arguments.
+pub fn Site.start(self, request: Request) -> exec.StartResult {
+  options = exec.Start {
+    output: :pipe,
+    error: :inherit,
+    folder: @folder,
+    // Whatever the command starts ends with it, even in a session of its own.
+    group: :tree(0s),
+  }
+
+  exec.start(exec.any_program("./fragments/{request.command}", request.arguments), options)
+}
