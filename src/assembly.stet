@@ -1,11 +1,8 @@
 // Decides what happens to a page as time passes and its commands print and exit. It's told the time
 // and the news, and is asked what to start, stop and write, so it uses no ports.
-import ./board { Board, Failure, Reason, RunId, SlotId }
-import ./scanner { Part }
+import ./board { Board, Failure, Piece, Reason, RunId, SlotId }
+import ./scanner { Part, Scanner }
 import ./tags { Name }
-
-// A stretch of text or a slot.
-pub type Piece = text(Frozen<List<u8>>) | slot(SlotId)
 
 // What to write for one piece of the page. The fallbacks are only read when they're written.
 pub type Portion = List<Content>
@@ -13,36 +10,49 @@ pub type Content = bytes(Frozen<List<u8>>) | fallback(Name)
 
 data Expiry { deadline: Duration, slot: SlotId }
 
-fn is_sooner(a: Expiry, b: Expiry) -> Bool { a.deadline < b.deadline }
+// A nested slot often has its parent's deadline. It has to expire first, so that a parent whose own
+// command was in time can still be shown. It was opened later, so it has the higher id.
+fn is_sooner(a: Expiry, b: Expiry) -> Bool {
+  a.deadline < b.deadline or (a.deadline == b.deadline and a.slot > b.slot)
+}
 
 pub type Assembly {
-  pub readonly board: Board = Board.new(),
+  pub readonly board: Board,
   pub readonly page: List<Piece> = [],
   now: Duration = 0s,
   // A slot that's settled early stays here until it comes to the top.
   expiries: Heap<Expiry> = Heap(),
+  // The output of each running command that isn't in a part yet.
+  scanners: Map<RunId, Scanner> = Map(),
+  // The slots whose commands have news for them, and then the new slots. In that order, a flood of
+  // new slots doesn't hold up the rest of the page.
+  to_visit: Deque<SlotId> = Deque(),
   // The runs that have lost a slot, and so may have to be stopped.
   maybe_unwanted: List<RunId> = [],
+  // The runs that failed by printing a bad tag, and whose processes are still going.
+  to_interrupt: List<RunId> = [],
   runs_started: Int = 0,
   portions_taken: Int = 0,
 }
 
 pub fn Assembly.new(page: [Part], deadline: Duration) -> Assembly {
-  var assembly = Assembly {}
+  var assembly = Assembly { board: Board.new(deadline) }
   for part in page {
-    assembly.page.push(match part {
-      :text(bytes) => :text(bytes)
-      :tag(tag) => :slot(assembly.watch(assembly.board.open(tag, 0s, deadline)))
-    })
+    match part {
+      :text(bytes) => assembly.page.push(:text(bytes))
+      :tag(tag) => {
+        id = assembly.board.open(tag)
+        assembly.watch_deadline(id)
+        assembly.page.push(:slot(id))
+      }
+    }
   }
 
   assembly
 }
 
-// Looks after a slot that has just been opened.
-fn Assembly.watch(edit self, id: SlotId) -> SlotId {
+fn Assembly.watch_deadline(edit self, id: SlotId) {
   @expiries.push(Expiry { deadline: @board.slots[id].deadline, slot: id }, is_sooner)
-  id
 }
 
 // Moves the time on, and settles the slots whose deadlines have come. Call it before recording
@@ -51,39 +61,98 @@ pub fn Assembly.advance(edit self, now: Duration) {
   require now >= @now
 
   @now = now
-  while @expiries.peek() is some(next) and (next.deadline <= now or not @is_open(next.slot)) {
+  while @expiries.peek() is some(next) and (next.deadline <= now or not @board.is_open(next.slot)) {
     id = next.slot
     @expiries.pop(is_sooner)
-    if @is_open(id) { @fall_back(id, :late) }
+    if @board.is_open(id) { @fall_back(id, :late) }
   }
 }
 
 // Returns the time by which `advance` has to be called again.
-pub fn Assembly.next_deadline(self) -> Duration { @expiries.peek()?.deadline else forever }
+pub fn Assembly.next_deadline(self) -> Duration {
+  if @to_visit.is_empty() { @expiries.peek()?.deadline else forever } else { @now }
+}
 
 // A command that's being stopped may still print or exit, and that's ignored.
-pub fn Assembly.record_output(edit self, run: RunId, take chunk: List<u8>) {
-  if @is_running(run) { @board.add_output(run, [:text(Frozen.of(chunk))]) }
+pub fn Assembly.record_output(edit self, run: RunId, chunk: [u8]) {
+  if not @is_running(run) { return }
+  parts = @scanners.get_or_insert(run, Scanner.new()).add(chunk) catch bad {
+    @record_failure(run, :bad_tag(bad))
+    @to_interrupt.push(run)
+    return
+  }
+
+  if parts.is_empty() { return }
+  @board.add_output(run, parts)
+  @visit_soon(run)
 }
 
 pub fn Assembly.record_success(edit self, run: RunId) {
   if not @is_running(run) { return }
+  if take @scanners.swap_remove(run) is some(output) {
+    last_parts = output.finish() catch bad { return @record_failure(run, :bad_tag(bad)) }
+    @board.add_output(run, last_parts)
+  }
+
   @board.succeed(run, @now)
-  for id in @board.runs[run].waiting.keys() { _ = @board.complete(id, @now) }
+  @visit_soon(run)
 }
 
 pub fn Assembly.record_failure(edit self, run: RunId, failure: Failure) {
   if not @is_running(run) { return }
+  @scanners.swap_remove(run)
   @board.give_up(run, failure)
-  for id in @board.runs[run].waiting.keys() { @fall_back(id, :failed(failure)) }
+  @visit_soon(run)
 }
 
-fn Assembly.fall_back(edit self, id: SlotId, take reason: Reason) {
-  @board.fall_back(id, reason, @now)
-  @maybe_unwanted.push(@board.slots[id].run)
+fn Assembly.visit_soon(edit self, run: RunId) {
+  for id in @board.runs[run].waiting { @to_visit.push_front(id) }
 }
 
-fn Assembly.is_open(self, id: SlotId) -> Bool { @board.slots[id].state is :open }
+// Passes the news on to the slots, which may open more slots or be settled. A few fragments that
+// each include the next one twice make any number of slots, so this returns after `max_steps`, and
+// the deadlines can still be kept.
+pub fn Assembly.catch_up(edit self, max_steps: Int) {
+  for _ in 0..max_steps {
+    id = @to_visit.pop_front() else return
+    if @board.is_open(id) { @visit(id) }
+  }
+}
+
+fn Assembly.visit(edit self, id: SlotId) {
+  if @board.runs[@board.slots[id].run].state is :failed(failure) {
+    @fall_back(id, :failed(failure))
+  } else if @board.is_behind(id) {
+    if @board.take_part(id, @now) is some(nested) {
+      @watch_deadline(nested)
+      @to_visit.push_back(nested)
+    }
+
+    @to_visit.push_front(id)
+  } else {
+    @complete_outward(id)
+  }
+}
+
+// Completes a slot if it's ready, and then each one around it that was waiting only for that.
+fn Assembly.complete_outward(edit self, innermost: SlotId?) {
+  var next = innermost
+  while next is some(id) and @board.complete(id, @now) { next = @board.slots[id].parent }
+}
+
+fn Assembly.fall_back(edit self, outermost: SlotId, reason: Reason) {
+  var to_close: List<SlotId> = [outermost]
+  while to_close.pop() is some(id) {
+    @board.fall_back(id, if id == outermost { reason } else { :abandoned }, @now)
+    @maybe_unwanted.push(@board.slots[id].run)
+    for piece in @board.slots[id].pieces {
+      if piece is :slot(nested) and @board.is_open(nested) { to_close.push(nested) }
+    }
+  }
+
+  @complete_outward(@board.slots[outermost].parent)
+}
+
 fn Assembly.is_running(self, run: RunId) -> Bool { @board.runs[run].state is :running }
 
 // Returns each run once, in the order that they were asked for, unless it has been stopped already.
@@ -98,8 +167,16 @@ pub fn Assembly.next_to_start(edit self) -> RunId? {
 }
 
 pub fn Assembly.next_to_stop(edit self) -> RunId? {
+  if @to_interrupt.pop() is some(run) { return run }
+
+  // A tag that has been printed, and has no slot yet, may want one of these runs.
+  if not @to_visit.is_empty() { return none }
+
   while @maybe_unwanted.pop() is some(run) {
-    if @board.stop_if_unwanted(run) { return run }
+    if @board.stop_if_unwanted(run) {
+      @scanners.swap_remove(run)
+      return run
+    }
   }
 
   none
@@ -108,7 +185,7 @@ pub fn Assembly.next_to_stop(edit self) -> RunId? {
 // Returns the next portion of the page, once that's settled.
 pub fn Assembly.next_portion(edit self) -> Portion? {
   piece = try @page.get(@portions_taken)
-  if piece is :slot(id) and @is_open(id) { return none }
+  if piece is :slot(id) and @board.is_open(id) { return none }
   portion = @contents(piece)
   @portions_taken += 1
   portion
@@ -116,16 +193,22 @@ pub fn Assembly.next_portion(edit self) -> Portion? {
 
 pub fn Assembly.is_done(self) -> Bool { @portions_taken == @page.size }
 
-fn Assembly.contents(self, piece: Piece) -> Portion {
-  match piece {
-    :text(bytes) => [:bytes(bytes)]
-    :slot(id) => {
-      slot = @board.slots[id]
-      if slot.state is not :fragment(_) { return [:fallback(slot.tag.fallback)] }
-      @board.runs[slot.run].parts.map(part => match part {
-        :text(bytes) => Content.bytes(bytes)
-        :tag(_) => panic("a command's output isn't scanned for tags")
-      })
+// Commands choose how deep the slots go, so this doesn't recurse.
+fn Assembly.contents(self, outermost: Piece) -> Portion {
+  var portion = List<Content>(), to_add: List<Piece> = [outermost]
+  while to_add.pop() is some(piece) {
+    match piece {
+      :text(bytes) => portion.push(:bytes(bytes))
+      :slot(id) => {
+        slot = @board.slots[id]
+        match slot.state {
+          :fragment(_) => to_add.append(slot.pieces.reversed())
+          :fallback(_, _) => portion.push(:fallback(slot.tag.fallback))
+          :open => panic("a settled slot has no open one inside it")
+        }
+      }
     }
   }
+
+  portion
 }

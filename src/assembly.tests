@@ -44,3 +44,65 @@ test "different arguments make different requests" {
   played = play("[a 1][a 2]", [("a 1", prints("one", 10)), ("a 2", prints("two", 10))])
   expect played.written == [(10, "one"), (10, "two")]
 }
+
+test "a nested fragment starts while its parent is still running" {
+  parent = Script { prints: [(10, "<[b]"), (40, ">")], exits_at: 50 }
+  played = play("[a]", [("a", parent), ("b", prints("B", 60))])
+  expect played.processes == ["0 start a", "10 start b"] and played.written == [(70, "<B>")]
+}
+
+test "a nested fragment has only the time that its parent has left" {
+  played = play("[within=100ms a]", [("a", prints("<[within=1h b]>", 80)), ("b", prints("B", 30))])
+  expect played.written == [(100, "<(b)>")]
+  expect played.processes == ["0 start a", "80 start b", "100 stop b"]
+}
+
+test "a nested fragment's own limit counts from when it's asked for" {
+  played = play("[a]", [("a", prints("<[within=20ms b]>", 80)), ("b", prints("B", 30))])
+  expect played.written == [(100, "<(b)>")]
+}
+
+test "a parent that fails takes its nested fragments with it" {
+  parent = Script { prints: [(10, "<[b][c]>")], exits_at: 50, code: 1 }
+  played = play("[a]", [("a", parent), ("b", prints("B", 10)), ("c", prints("C", 500))])
+  expect played.written == [(50, "(a)")] and played.processes.last() == "50 stop c"
+}
+
+test "slots that share a parent each give its nested fragment their own time" {
+  scripts: List<(Text, Script)> = [("a", prints("<[b]>", 10)), ("b", prints("B", 100))]
+  played = play("[within=50ms a][a]", scripts)
+  expect played.written == [(50, "<(b)>"), (110, "<B>")]
+  expect played.processes == ["0 start a", "10 start b"]
+}
+
+test "a request that comes later shares a result, or a failure" {
+  failing = Script { prints: [], exits_at: 10, code: 1 }
+  played = play("[b][c][a]", [("a", prints("[b][c]", 50)), ("b", prints("B", 10)), ("c", failing)])
+  expect played.written.last() == (50, "B(c)") and played.processes.size == 3
+}
+
+test "a command that was stopped is started again for a later request" {
+  played = play("[within=20ms b][a]", [("a", prints("[b]", 50)), ("b", prints("B", 40))])
+  expect played.written == [(20, "(b)"), (90, "B")]
+  expect played.processes == ["0 start b", "0 start a", "20 stop b", "50 start b"]
+}
+
+test "a command carries on for a slot that's asked for just as its last one expires" {
+  played = play("[within=50ms b][a]", [("a", prints("[b]", 50)), ("b", prints("B", 70))])
+  expect played.written == [(50, "(b)"), (70, "B")] and played.processes.size == 2
+}
+
+test "a bad tag fails its fragment, and stops the command" {
+  running = play("[a]", [("a", Script { prints: [(10, "<[../sh]>")], exits_at: 500 })])
+  expect running.written == [(10, "(a)")] and running.processes.last() == "10 stop a"
+  expect play("[a]", [("a", prints("<[b", 10))]).written == [(10, "(a)")]
+}
+
+test "fragments that multiply without end hold up neither the deadline nor their neighbors" {
+  var scripts = List.filled_by(60, n => ("a {n}", prints("[a {n + 1}][a {n + 1}]", 1)))
+  scripts.append([("b", prints("<[c]>", 2)), ("c", prints("C", 1))])
+  all_levels = List.filled_by(60, n => "[a {n}]").join("")
+  scripts.push(("a 60", prints("", 1)))
+  played = play("[b]{all_levels}", scripts, deadline: 5)
+  expect played.written[0] == (3, "<C>") and played.written[1].0 == 5
+}

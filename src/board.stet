@@ -22,20 +22,29 @@ pub data Run {
   waiting: Set<SlotId> = Set(),
 }
 
-// Why a slot holds its fallback.
-pub type Reason = late | failed(Failure)
+// Why a slot holds its fallback. An `abandoned` one isn't shown, since a slot around it fell back.
+pub type Reason = late | failed(Failure) | abandoned
 
 pub type SlotState = open | fragment(at: Duration) | fallback(at: Duration, Reason)
 
+pub type Piece = text(Frozen<List<u8>>) | slot(SlotId)
+
+// Slots that share a run each open their own nested slots, since they have different time left.
 pub data Slot {
   tag: Frozen<Tag>,
+  parent: SlotId?,
   run: RunId,
   asked: Duration,
   deadline: Duration,
   state: SlotState = :open,
+  // A piece for each of the run's parts that this slot has taken in. The first `settled_pieces` of
+  // them are known to be settled.
+  pieces: List<Piece> = [],
+  settled_pieces: Size = 0,
 }
 
 pub type Board {
+  pub readonly deadline: Duration,
   pub readonly slots: List<Slot> = [],
   pub readonly runs: List<Run> = [],
   latest_runs: Map<Request, RunId> = Map(),
@@ -60,14 +69,43 @@ pub type Board {
     }
   }
 
-  // A slot only holds a fragment if its command succeeded before the slot's deadline.
+  // No slot has longer than its tag, its parent or the page allows.
+  claim every id: SlotId, slot in @slots {
+    slot.deadline <= @deadline
+      and slot.deadline <= slot.asked + slot.tag.time_limit
+      and if slot.parent is some(parent) {
+        parent < id and slot.deadline <= @slots[parent].deadline
+      }
+  }
+
+  // A slot's pieces are what its command printed, in order, with a nested slot for each tag.
+  claim every id: SlotId, slot in @slots {
+    slot.settled_pieces <= slot.pieces.size <= @runs[slot.run].parts.size
+      and every at, piece in slot.pieces {
+        match piece {
+          :text(bytes) => @runs[slot.run].parts[at] is :text(printed) and bytes == printed
+          :slot(nested) => Int(nested) < @slots.size
+            and @slots[nested].parent == id
+            and @runs[slot.run].parts[at] is :tag(tag)
+            and @slots[nested].tag == tag
+            and (at >= slot.settled_pieces or @slots[nested].state is not :open)
+        }
+      }
+  }
+
+  // A slot only holds a fragment if its command succeeded before the slot's deadline, and it then
+  // has every part, with every nested slot settled.
   claim every slot in @slots {
     if slot.state is :fragment(_) {
-      @runs[slot.run].state is :succeeded(at) and at < slot.deadline
+      @runs[slot.run].state is :succeeded(at)
+        and at < slot.deadline
+        and slot.settled_pieces == @runs[slot.run].parts.size
     }
   }
 
-pub fn Board.new() -> Board { Board {} }
+pub fn Board.new(deadline: Duration) -> Board { Board { deadline } }
+
+pub fn Board.is_open(self, id: SlotId) -> Bool { @slots[id].state is :open }
 
 // Returns the run that answers a request, and adds one if there's none to share.
 fn Board.run_for(edit self, request: Request) -> RunId {
@@ -81,28 +119,59 @@ fn Board.run_for(edit self, request: Request) -> RunId {
   added
 }
 
-pub fn Board.open(edit self, tag: Frozen<Tag>, now: Duration, page_deadline: Duration) -> SlotId {
+fn Board.add_slot(edit self, tag: Frozen<Tag>, parent: SlotId?, now: Duration) -> SlotId {
+  limit = if parent is some(outer) { @slots[outer].deadline } else { @deadline }
   run = @run_for(tag.request)
-  @slots.push(Slot { tag, run, asked: now, deadline: min(now + tag.time_limit, page_deadline) })
+  @slots.push(Slot { tag, parent, run, asked: now, deadline: min(now + tag.time_limit, limit) })
   id = SlotId.at(@slots, @slots.size - 1)
   @runs[run].waiting.add(id)
   id
 }
 
+// Opens a slot for one of the page's own tags.
+pub fn Board.open(edit self, tag: Frozen<Tag>) -> SlotId { @add_slot(tag, none, 0s) }
+
+// Whether a slot's command has printed parts that the slot hasn't taken in.
+pub fn Board.is_behind(self, id: SlotId) -> Bool {
+  @slots[id].pieces.size < @runs[@slots[id].run].parts.size
+}
+
+// Takes the next part into a slot. If that's a tag, it returns the nested slot that was opened.
+pub fn Board.take_part(edit self, id: SlotId, now: Duration) -> SlotId? {
+  require @is_open(id), @is_behind(id)
+
+  match @runs[@slots[id].run].parts[@slots[id].pieces.size] {
+    :text(bytes) => {
+      @slots[id].pieces.push(:text(bytes))
+      none
+    }
+    :tag(tag) => {
+      nested = @add_slot(tag, id, now)
+      @slots[id].pieces.push(:slot(nested))
+      nested
+    }
+  }
+}
+
 // Settles a slot with its fragment if that's complete, and returns whether it did.
 pub fn Board.complete(edit self, id: SlotId, now: Duration) -> Bool {
-  require @slots[id].state is :open
+  require @is_open(id)
 
-  edit slot = @slots[id]
-  :succeeded(at) = @runs[slot.run].state else return false
-  if at >= slot.deadline { return false }
-  slot.state = :fragment(now)
-  @runs[slot.run].waiting.swap_remove(id)
+  run = @slots[id].run
+  :succeeded(at) = @runs[run].state else return false
+  if at >= @slots[id].deadline or @is_behind(id) { return false }
+  while @slots[id].pieces.get(@slots[id].settled_pieces) is some(piece) {
+    if piece is :slot(nested) and @is_open(nested) { return false }
+    @slots[id].settled_pieces += 1
+  }
+
+  @slots[id].state = :fragment(now)
+  @runs[run].waiting.swap_remove(id)
   true
 }
 
 pub fn Board.fall_back(edit self, id: SlotId, take reason: Reason, now: Duration) {
-  require @slots[id].state is :open
+  require @is_open(id)
 
   @slots[id].state = :fallback(now, reason)
   @runs[@slots[id].run].waiting.swap_remove(id)

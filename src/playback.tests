@@ -31,6 +31,7 @@ pub fn play(page: Str, scripts: [(Text, Script)], deadline: Int = 1000) -> Playb
     edit assembly = playback.assembly
     assembly.advance(now * 1ms)
     for process in processes { deliver(process, now, edit assembly) }
+    assembly.catch_up(10_000)
 
     while assembly.next_portion() is some(portion) {
       playback.written.push(
@@ -67,7 +68,7 @@ pub fn play(page: Str, scripts: [(Text, Script)], deadline: Int = 1000) -> Playb
 fn deliver(process: Process, now: Int, edit assembly: Assembly) {
   Process { run, started, script } = process
   for (at, text) in script.prints {
-    if started + at == now { assembly.record_output(run, with_tags(text).into_bytes()) }
+    if started + at == now { assembly.record_output(run, with_tags(text)) }
   }
 
   if started + script.exits_at != now { return }

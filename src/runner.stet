@@ -12,6 +12,9 @@ const grace = 250ms
 // A start takes a millisecond or so, and deadlines have to be kept while thousands are waiting.
 const starts_per_round = 16
 
+// This many steps of an Assembly take about a millisecond too.
+const steps_per_round = 10_000
+
 // Passes each portion to `send` as it's settled, until the page is done or the task is canceled.
 // Every command has ended when this returns.
 pub fn run(edit assembly: Assembly, site: Site, began: MonotonicTime, send: fn(take Portion)) {
@@ -19,6 +22,7 @@ pub fn run(edit assembly: Assembly, site: Site, began: MonotonicTime, send: fn(t
   loop {
     assembly.advance(Clock.monotonic() - began)
     record_news(edit assembly, edit commands)
+    assembly.catch_up(steps_per_round)
     while assembly.next_portion() is some(portion) { send(portion) }
 
     // The portions are written during this yield, before any time is spent on processes.
