@@ -123,9 +123,13 @@ fn Assembly.visit(edit self, id: SlotId) {
   if @board.runs[@board.slots[id].run].state is :failed(failure) {
     @fall_back(id, :failed(failure))
   } else if @board.is_behind(id) {
-    if @board.take_part(id, @now) is some(nested) {
-      @watch_deadline(nested)
-      @to_visit.push_back(nested)
+    match @board.take_part(id, @now) {
+      :text => {}
+      :opened(nested) => {
+        @watch_deadline(nested)
+        @to_visit.push_back(nested)
+      }
+      :repeats(outer) => return @fall_back(outer, :includes_itself(id))
     }
 
     @to_visit.push_front(id)

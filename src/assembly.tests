@@ -106,3 +106,33 @@ test "fragments that multiply without end hold up neither the deadline nor their
   played = play("[b]{all_levels}", scripts, deadline: 5)
   expect played.written[0] == (3, "<C>") and played.written[1].0 == 5
 }
+
+test "a fragment that includes itself is refused at once, and its command is stopped" {
+  played = play("[a]!", [("a", Script { prints: [(10, "<[within=5ms a]>")], exits_at: 500 })])
+  expect played.written == [(10, "(a)"), (10, "!")]
+  expect played.processes == ["0 start a", "10 stop a"]
+}
+
+test "each fragment in a ring is refused, though their commands are shared" {
+  ring: List<(Text, Script)> = [
+    ("a", prints("A[b]", 10)),
+    ("b", prints("B[c]", 20)),
+    ("c", prints("C[a]", 30)),
+  ]
+  expect play("[a][b][c]", ring).written == [(30, "(a)"), (30, "(b)"), (30, "(c)")]
+  expect play("[a]", ring).written == [(60, "(a)")]
+}
+
+test "a fragment that only leads to a ring is shown" {
+  played =
+    play("[a]", [("a", prints("<[b]>", 10)), ("b", prints("B[c]", 10)), ("c", prints("C[b]", 10))])
+  expect played.written == [(30, "<(b)>")]
+}
+
+test "reaching one fragment by two ways, or one command with new arguments, isn't a ring" {
+  diamond =
+    play("[a]", [("a", prints("[b][c]", 10)), ("b", prints("B[c]", 10)), ("c", prints("C", 10))])
+  expect diamond.written == [(20, "BCC")]
+  expect play("[a 2]", [("a 2", prints("2[a 1]", 10)), ("a 1", prints("1", 10))]).written
+    == [(20, "21")]
+}

@@ -23,7 +23,8 @@ pub data Run {
 }
 
 // Why a slot holds its fallback. An `abandoned` one isn't shown, since a slot around it fell back.
-pub type Reason = late | failed(Failure) | abandoned
+// `includes_itself` has the slot whose command asked for this one's request again.
+pub type Reason = late | failed(Failure) | includes_itself(through: SlotId) | abandoned
 
 pub type SlotState = open | fragment(at: Duration) | fallback(at: Duration, Reason)
 
@@ -41,7 +42,13 @@ pub data Slot {
   // them are known to be settled.
   pieces: List<Piece> = [],
   settled_pieces: Size = 0,
+  // The requests of all the slots around this one.
+  around: ProofOnly<List<Request>>,
 }
+
+// What came of taking a part into a slot. With `repeats` the part wasn't taken, since it's a tag
+// that asks for the request of that slot, which is this one or one around it.
+pub type Taken = text | opened(SlotId) | repeats(SlotId)
 
 pub type Board {
   pub readonly deadline: Duration,
@@ -78,6 +85,11 @@ pub type Board {
       }
   }
 
+  // No slot is inside another with the same request, at any depth.
+  claim every slot in @slots {
+    slot.around == chain_to(@slots, slot.parent) and not slot.around.has(slot.tag.request)
+  }
+
   // A slot's pieces are what its command printed, in order, with a nested slot for each tag.
   claim every id: SlotId, slot in @slots {
     slot.settled_pieces <= slot.pieces.size <= @runs[slot.run].parts.size
@@ -103,6 +115,13 @@ pub type Board {
     }
   }
 
+// The requests of a slot and of all those around it, from the outermost.
+spec fn chain_to(slots: [Slot], innermost: SlotId?) -> [Request] {
+  id = innermost else return []
+  slot = slots.get(Int(id)) else return []
+  slot.around + [slot.tag.request]
+}
+
 pub fn Board.new(deadline: Duration) -> Board { Board { deadline } }
 
 pub fn Board.is_open(self, id: SlotId) -> Bool { @slots[id].state is :open }
@@ -120,9 +139,13 @@ fn Board.run_for(edit self, request: Request) -> RunId {
 }
 
 fn Board.add_slot(edit self, tag: Frozen<Tag>, parent: SlotId?, now: Duration) -> SlotId {
+  proved require not chain_to(@slots, parent).has(tag.request)
+
   limit = if parent is some(outer) { @slots[outer].deadline } else { @deadline }
   run = @run_for(tag.request)
-  @slots.push(Slot { tag, parent, run, asked: now, deadline: min(now + tag.time_limit, limit) })
+  deadline = min(now + tag.time_limit, limit)
+  spec around = chain_to(@slots, parent)
+  @slots.push(Slot { tag, parent, run, asked: now, deadline, around: proof_only(around) })
   id = SlotId.at(@slots, @slots.size - 1)
   @runs[run].waiting.add(id)
   id
@@ -136,19 +159,38 @@ pub fn Board.is_behind(self, id: SlotId) -> Bool {
   @slots[id].pieces.size < @runs[@slots[id].run].parts.size
 }
 
-// Takes the next part into a slot. If that's a tag, it returns the nested slot that was opened.
-pub fn Board.take_part(edit self, id: SlotId, now: Duration) -> SlotId? {
+// Finds the slot that has this request, among a slot and those around it.
+fn Board.find_in_chain(self, innermost: SlotId, request: Request) -> SlotId? {
+  require Int(innermost) < @slots.size
+  claim (result is not none) == chain_to(@slots, innermost).has(request)
+  claim if result is some(found) { @slots[found].tag.request == request }
+
+  var next: SlotId? = innermost
+  while next is some(id) {
+    invariant next is none or (next is some(at) and Int(at) < @slots.size)
+    invariant chain_to(@slots, next).has(request) == chain_to(@slots, innermost).has(request)
+
+    if @slots[id].tag.request == request { return id }
+    next = @slots[id].parent
+  }
+
+  none
+}
+
+// Takes the next part into a slot, and opens a nested slot if that's a tag.
+pub fn Board.take_part(edit self, id: SlotId, now: Duration) -> Taken {
   require @is_open(id), @is_behind(id)
 
   match @runs[@slots[id].run].parts[@slots[id].pieces.size] {
     :text(bytes) => {
       @slots[id].pieces.push(:text(bytes))
-      none
+      :text
     }
     :tag(tag) => {
+      if @find_in_chain(id, tag.request) is some(outer) { return :repeats(outer) }
       nested = @add_slot(tag, id, now)
       @slots[id].pieces.push(:slot(nested))
-      nested
+      :opened(nested)
     }
   }
 }
