@@ -19,6 +19,8 @@ fn is_sooner(a: Expiry, b: Expiry) -> Bool {
 pub type Assembly {
   pub readonly board: Board,
   pub readonly page: List<Piece> = [],
+  // When each run was handed out to be started.
+  pub readonly starts: Map<RunId, Duration> = Map(),
   now: Duration = 0s,
   // A slot that's settled early stays here until it comes to the top.
   expiries: Heap<Expiry> = Heap(),
@@ -31,7 +33,7 @@ pub type Assembly {
   maybe_unwanted: List<RunId> = [],
   // The runs that failed by printing a bad tag, and whose processes are still going.
   to_interrupt: List<RunId> = [],
-  runs_started: Int = 0,
+  runs_considered: Int = 0,
   portions_taken: Int = 0,
 }
 
@@ -161,10 +163,13 @@ fn Assembly.is_running(self, run: RunId) -> Bool { @board.runs[run].state is :ru
 
 // Returns each run once, in the order that they were asked for, unless it has been stopped already.
 pub fn Assembly.next_to_start(edit self) -> RunId? {
-  while @runs_started < @board.runs.size {
-    run = RunId.at(@board.runs, @runs_started)
-    @runs_started += 1
-    if @is_running(run) { return run }
+  while @runs_considered < @board.runs.size {
+    run = RunId.at(@board.runs, @runs_considered)
+    @runs_considered += 1
+    if @is_running(run) {
+      @starts[run] = @now
+      return run
+    }
   }
 
   none

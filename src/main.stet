@@ -1,12 +1,14 @@
-// frontpage FOLDER [--deadline TIME]
+// frontpage FOLDER [--deadline TIME] [--report FILE]
 //
-// Writes FOLDER/page.html to standard output, with each of its slots filled in.
+// Writes FOLDER/page.html to standard output, with each of its slots filled in, and then reports
+// on the timing.
 import cli
 import io
 import queue { Queue }
 import system
 import tasks
 import ./assembly { Assembly, Portion }
+import ./report
 import ./runner
 import ./scanner { BadTag }
 import ./site { Site }
@@ -16,9 +18,12 @@ import ./writer { Writer }
 data Options {
   folder: cli.File,         // has page.html, fragments/ and fallbacks/
   deadline: Deadline = 2s,  // the time for the whole page
+  report: cli.File?,        // where to write the timing report, in place of standard error
 }
 
-Options is cli.Cli { folder as "FOLDER", deadline as "--deadline TIME" }
+Options is cli.Cli {
+  folder as "FOLDER", deadline as "--deadline TIME", report as "--report FILE"
+}
 
 type Deadline = Duration where it > 0s, "has to be above zero"
 
@@ -41,7 +46,7 @@ fn assemble(edit assembly: Assembly, site: Site) -> Writer {
         queue.close(portions)
       },
       () => {
-        var page_writer = Writer.new(site)
+        var page_writer = Writer.new(site, began)
         while queue.pop(portions) is :ok(portion) { page_writer.write(portion) }
         page_writer
       },
@@ -51,21 +56,36 @@ fn assemble(edit assembly: Assembly, site: Site) -> Writer {
   })
 }
 
-fn main() -> u8 {
-  options = cli.read<Options>("frontpage") catch e { return cli.report(e) }
-  site = Site.new(options.folder.path())
-  page = scanner.scan_all(io.read(site.page_file())) catch e {
-    return io.report(exit_bad_input, match e {
-      io.Error(unread) => "frontpage: {unread}"
-      BadTag(bad) =>
-        "frontpage: page.html, line {bad.line}: {system.unquoted_line(bad.mistake.message)}"
-    })
+fn write_report(text: Str, file: Path?) {
+  if file is none { return io.print_error(text) }
+  io.save_or_print(file, add => add("{text}\n"))
+}
+
+fn publish(site: Site, deadline: Duration, report_file: Path?) -> u8 {
+  if report_file is some(file) and site.has_input(file) {
+    return io.report(exit_bad_input, "frontpage: the report would overwrite part of the site")
   }
 
-  var assembly = Assembly.new(page, options.deadline)
+  page = scanner.scan_all(io.read(site.page_file())) catch BadTag(bad) {
+    mistake = system.unquoted_line(bad.mistake.message)
+    return io.report(exit_bad_input, "frontpage: page.html, line {bad.line}: {mistake}")
+  }
+
+  var assembly = Assembly.new(page, deadline)
   writer = assemble(edit assembly, site) catch e {
     return io.report(exit_output_lost, "frontpage: the page is incomplete: {e}")
   }
 
+  write_report(report.text(assembly, writer.times), report_file) catch e {
+    return io.report(exit_output_lost, "frontpage: the report wasn't written: {e}")
+  }
+
   if writer.missed_a_fallback { exit_empty_slot } else { 0 }
+}
+
+fn main() -> u8 {
+  options = cli.read<Options>("frontpage") catch e { return cli.report(e) }
+  publish(Site.new(options.folder.path()), options.deadline, options.report?.path()) catch e {
+    io.report(exit_bad_input, "frontpage: {e}")
+  }
 }

@@ -2,7 +2,7 @@
 import exec { Script, ScriptStep }
 import sim
 import tasks
-import server/scenarios { CommandResult, run_command, start_command }
+import server/scenarios { CommandResult, read_file, run_command, start_command }
 import ./playback { with_tags }
 
 with scenarios
@@ -88,5 +88,33 @@ test "if the reader goes away, the commands are stopped" {
     process = start_command("site")
     process.close_output()
     expect process.wait_for_exit(110ms) == 3 and Exec.signals.has(:term)
+  })
+}
+
+test "the report goes to standard error, or to the file that's named" {
+  with_page("[scores]", () => {
+    cause = "its command, which couldn't start: no such file or folder\n"
+    expect run_command("site").stderr.contains(cause)
+    expect run_command("site --report times") == CommandResult { stdout: "no scores" }
+    expect read_file("times") is some(saved) and saved.contains(cause)
+  })
+}
+
+test "the report never overwrites an input, and the exit code says if it was lost" {
+  with_page("text", () => {
+    input = each("page.html", "fragments/weather", "fallbacks/scores")
+    expect run_command("site --report site/{input}").exit_code == 2
+    lost = run_command("site --report nowhere/times")
+    expect lost.stdout == "text" and lost.exit_code == 3
+  })
+}
+
+test "slots that expire before their commands can be started are reported as such" {
+  with_page(List.filled_by(40, n => "[within=1ms weather {n}]").join(""), () => {
+    fragment("weather", [:sleep(1h)])
+    result = run_command("site")
+    expect result.stdout == "no weather".repeat(40)
+    expect Exec.calls.size < 40
+    expect result.stderr.count("still waiting to start") == 40 - Exec.calls.size
   })
 }

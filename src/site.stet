@@ -11,6 +11,12 @@ pub fn Site.page_file(self) -> Path { "{@folder}/page.html" }
 
 pub fn Site.read_fallback(self, name: Name) -> List<u8> { io.read("{@folder}/fallbacks/{name}") }
 
+pub fn Site.has_input(self, path: Path) -> Bool {
+  io.is_within(path, @page_file())
+    or io.is_within(path, "{@folder}/fragments")
+    or io.is_within(path, "{@folder}/fallbacks")
+}
+
 // A fragment's output chooses requests, so only the programs in fragments/ can be started, and no
 // shell sees the arguments.
 pub fn Site.start(self, request: Request) -> exec.StartResult {

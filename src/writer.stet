@@ -10,12 +10,15 @@ const write_bytes = 64 << 10
 
 pub type Writer {
   site: Site,
+  began: MonotonicTime,
+  // When each portion had been written.
+  pub readonly times: List<Duration> = [],
   // Each fallback is read once, so it's the same in every slot.
   fallbacks: Map<Name, List<u8>> = Map(),
   pub readonly missed_a_fallback: Bool = false,
 }
 
-pub fn Writer.new(site: Site) -> Writer { Writer { site } }
+pub fn Writer.new(site: Site, began: MonotonicTime) -> Writer { Writer { site, began } }
 
 pub fn Writer.write(edit self, portion: Portion) {
   var pending = List<u8>()
@@ -35,6 +38,7 @@ pub fn Writer.write(edit self, portion: Portion) {
   }
 
   if not pending.is_empty() { io.write_stdout(pending) }
+  @times.push(Clock.monotonic() - @began)
 }
 
 // A page with a hole is better than no page, so this carries on without a fallback it can't read.
