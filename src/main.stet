@@ -5,6 +5,7 @@
 import cli
 import io
 import queue { Queue }
+import sockets
 import system
 import tasks
 import ./assembly { Assembly, Portion }
@@ -30,6 +31,9 @@ type Deadline = Duration where it > 0s, "has to be above zero"
 const exit_empty_slot: u8 = 1
 const exit_bad_input: u8 = 2
 const exit_output_lost: u8 = 3
+
+// After a signal, this is enough to stop the commands and finish a write that has begun.
+const time_to_stop = 5s
 
 // Runs the commands in this task, and writes the page in another.
 fn assemble(edit assembly: Assembly, site: Site) -> Writer {
@@ -76,6 +80,8 @@ fn publish(site: Site, deadline: Duration, report_file: Path?) -> u8 {
     return io.report(exit_output_lost, "frontpage: the page is incomplete: {e}")
   }
 
+  if tasks.is_canceled() { return io.report(exit_output_lost, "frontpage: interrupted") }
+
   write_report(report.text(assembly, writer.times), report_file) catch e {
     return io.report(exit_output_lost, "frontpage: the report wasn't written: {e}")
   }
@@ -85,7 +91,13 @@ fn publish(site: Site, deadline: Duration, report_file: Path?) -> u8 {
 
 fn main() -> u8 {
   options = cli.read<Options>("frontpage") catch e { return cli.report(e) }
-  publish(Site.new(options.folder.path()), options.deadline, options.report?.path()) catch e {
-    io.report(exit_bad_input, "frontpage: {e}")
-  }
+  site = Site.new(options.folder.path())
+  (exit_code, received) = sockets.until_signal([:int, :term, :hup], time_to_stop, () => {
+    publish(site, options.deadline, options.report?.path()) catch e {
+      io.report(exit_bad_input, "frontpage: {e}")
+    }
+  })
+
+  if received is some(signal) { Signals.exit_with_signal(signal) }
+  exit_code
 }

@@ -118,3 +118,43 @@ test "slots that expire before their commands can be started are reported as suc
     expect result.stderr.count("still waiting to start") == 40 - Exec.calls.size
   })
 }
+
+test "a signal stops the commands, and nothing more is written" {
+  with_page("top [weather] end", () => {
+    fragment("weather", [:stdout("sun"), :sleep(1h)])
+    process = start_command("site")
+    _ = tasks.sleep(100ms)
+    process.signal(:term)
+    expect process.wait_for_exit(100ms) == 143
+    expect process.stdout() == "top " and Exec.signals.has(:term)
+  })
+}
+
+test "whenever commands hang, die or fail, each slot is whole or its fallback" {
+  with_page("[news]|[weather]", () => {
+    fragment("news", [:stdout("top "), :stdout(with_tags("[weather] [scores]")), :stdout(" end")])
+    fragment("weather", [:stdout("sun"), :sleep(100ms), :stdout("ny")])
+    fragment("scores", [:stdout("2 - "), :stdout("1")])
+    result = simulate(() => run_command("site"))
+
+    match result.exit_code {
+      0 => expect whole_pages([]).has(result.stdout)
+      1 => expect whole_pages([""]).has(result.stdout)
+      2 => expect result.stdout == ""  // The page couldn't be read.
+      // The simulation failed a write, or killed the program.
+      3 | 137 => expect whole_pages([""]).any(page => page.starts_with(result.stdout))
+      else => panic("it exited with {result.exit_code}")
+    }
+  })
+}
+
+// The pages that the test above may get. `holes` has the empty text if a fallback may be missing.
+fn whole_pages(holes: List<Text>) -> List<Text> {
+  weathers = holes + ["sunny", "no weather"]
+  var news = copy holes
+  for weather in weathers {
+    for scores in holes + ["2 - 1", "no scores"] { news.push("top {weather} {scores} end") }
+  }
+
+  news.flat_map(first => weathers.map(second => "{first}|{second}"))
+}

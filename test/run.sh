@@ -75,3 +75,21 @@ timeout 30 "$PROGRAM" site --deadline 20s 2> err | {
   wc -c > out
 }
 [ "$(cat out)" = 2000000 ] || fail "a slow reader cost a fragment: $(cat out err)"
+
+echo "A signal ends the program, and even SIGKILL leaves no command behind."
+fragment lingers 'trap "touch cleaned; exit" TERM; setsid sleep 60 & echo $! > escaped; wait'
+page 'top {{lingers}}'
+for signal in KILL TERM; do
+  rm -f site/cleaned site/escaped
+  "$PROGRAM" site --deadline 60s > out 2> err &
+  assembler=$!
+  timeout 20 sh -c 'until [ -s site/escaped ]; do sleep 0.01; done'
+  kill -s "$signal" "$assembler"
+  code=0
+  wait "$assembler" || code=$?
+  [ "$(kill -l "$code")" = "$signal" ] || fail "SIG$signal gave exit code $code"
+  [ "$(cat out)" = 'top ' ] || fail "SIG$signal left '$(cat out)'"
+  timeout 10 sh -c 'while kill -0 "$(cat site/escaped)" 2> /dev/null; do sleep 0.01; done' \
+    || fail "a process outlived SIG$signal"
+done
+[ -e site/cleaned ] || fail "SIGTERM left no chance to clean up"
