@@ -1,0 +1,1 @@
+<h2>News follows shortly</h2>

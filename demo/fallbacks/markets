@@ -1,0 +1,1 @@
+Prices are delayed.

@@ -1,0 +1,3 @@
+#!/bin/sh
+# This and see-also include each other.
+printf 'Most read: <!--#fragment see-also -->'

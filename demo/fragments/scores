@@ -1,0 +1,5 @@
+#!/bin/sh
+# Hangs halfway through.
+printf 'Rovers 2, '
+sleep 60
+printf 'United 1'

@@ -1,0 +1,2 @@
+#!/bin/sh
+printf 'See also: <!--#fragment most-read -->'
