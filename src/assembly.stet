@@ -175,6 +175,7 @@ pub fn Assembly.next_to_start(edit self) -> RunId? {
   none
 }
 
+// Returns each run that was started and is no longer wanted, once.
 pub fn Assembly.next_to_stop(edit self) -> RunId? {
   if @to_interrupt.pop() is some(run) { return run }
 
@@ -182,7 +183,7 @@ pub fn Assembly.next_to_stop(edit self) -> RunId? {
   if not @to_visit.is_empty() { return none }
 
   while @maybe_unwanted.pop() is some(run) {
-    if @board.stop_if_unwanted(run) {
+    if @board.stop_if_unwanted(run) and @starts.has(run) {
       @scanners.swap_remove(run)
       return run
     }

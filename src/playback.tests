@@ -48,8 +48,6 @@ pub fn play(page: Str, scripts: [(Text, Script)], deadline: Int = 1000) -> Playb
     }
 
     while assembly.next_to_stop() is some(run) {
-      // A run that was only wanted for an instant never had a process.
-      if not processes.any(process => process.run == run) { continue }
       playback.processes.push("{now} stop {assembly.board.runs[run].request.text()}")
     }
 

@@ -9,8 +9,9 @@ import ./site { Site }
 // How long a command has to clean up, between SIGTERM and SIGKILL.
 const grace = 250ms
 
-// A start takes a millisecond or so, and deadlines have to be kept while thousands are waiting.
-const starts_per_round = 16
+// Starting or stopping a process can take a millisecond. While thousands are waiting for that,
+// deadlines still have to be kept and portions written.
+const processes_per_round = 16
 
 // This many steps of an Assembly take about a millisecond too.
 const steps_per_round = 10_000
@@ -18,7 +19,7 @@ const steps_per_round = 10_000
 // Passes each portion to `send` as it's settled, until the page is done or the task is canceled.
 // Every command has ended when this returns.
 pub fn run(edit assembly: Assembly, site: Site, began: MonotonicTime, send: fn(take Portion)) {
-  var commands = Children<RunId>.new(max_queued_bytes: 0)
+  var commands = Children<RunId>.new(max_queued_bytes: 0), to_stop = Deque<RunId>()
   loop {
     assembly.advance(Clock.monotonic() - began)
     record_news(edit assembly, edit commands)
@@ -26,11 +27,14 @@ pub fn run(edit assembly: Assembly, site: Site, began: MonotonicTime, send: fn(t
     while assembly.next_portion() is some(portion) { send(portion) }
 
     // The portions are written during this yield, before any time is spent on processes.
-    if not tasks.yield_now() or assembly.is_done() { break }
+    if not tasks.yield_now() { break }
 
-    while assembly.next_to_stop() is some(run) { commands.stop(run) }
-    has_more_to_start = start_some(edit assembly, edit commands, site)
-    until = if has_more_to_start { 0s } else { assembly.next_deadline() }
+    while assembly.next_to_stop() is some(run) { to_stop.push_back(run) }
+    stop_some(edit to_stop, edit commands)
+    if assembly.is_done() and to_stop.is_empty() { break }
+
+    is_busy = start_some(edit assembly, edit commands, site) or not to_stop.is_empty()
+    until = if is_busy { 0s } else { assembly.next_deadline() }
     tasks.limit_waits(until - (Clock.monotonic() - began), () => commands.wait())
   }
 
@@ -55,10 +59,17 @@ fn record_news(edit assembly: Assembly, edit commands: Children<RunId>) {
   }
 }
 
+fn stop_some(edit to_stop: Deque<RunId>, edit commands: Children<RunId>) {
+  for _ in 0..processes_per_round {
+    run = to_stop.pop_front() else return
+    commands.stop(run)
+  }
+}
+
 // Returns true if there may be more to start.
 fn start_some(edit assembly: Assembly, edit commands: Children<RunId>, site: Site) -> Bool {
   var runs = List<RunId>()
-  while runs.size < starts_per_round and assembly.next_to_start() is some(run) { runs.push(run) }
+  while runs.size < processes_per_round and assembly.next_to_start() is some(run) { runs.push(run) }
 
   requests = runs.map(run => assembly.board.runs[run].request)
   results = tasks.map(requests, request => site.start(request))
@@ -68,5 +79,5 @@ fn start_some(edit assembly: Assembly, edit commands: Children<RunId>, site: Sit
     }
   }
 
-  runs.size == starts_per_round
+  runs.size == processes_per_round
 }

@@ -1,11 +1,12 @@
 // Writes the page to standard output. It has a task of its own, so a slow reader can't make a
 // command miss its deadline.
 import io
+import tasks
 import ./assembly { Portion }
 import ./site { Site }
 import ./tags { Name }
 
-// Small pieces of a portion are gathered into writes of about this size.
+// A portion is written about this much at a time, whatever the sizes of its pieces.
 const write_bytes = 64 << 10
 
 pub type Writer {
@@ -24,21 +25,29 @@ pub fn Writer.write(edit self, portion: Portion) {
   var pending = List<u8>()
   for content in portion {
     match content {
-      :bytes(bytes) => pending.extend(bytes.value)
+      :bytes(bytes) => add(edit pending, bytes.value)
       :fallback(name) => {
         if not @fallbacks.has(name) { @load_fallback(name) }
-        pending.extend(@fallbacks[name])
+        add(edit pending, @fallbacks[name])
       }
-    }
-
-    if pending.size >= write_bytes {
-      io.write_stdout(pending)
-      pending.clear()
     }
   }
 
   if not pending.is_empty() { io.write_stdout(pending) }
   @times.push(Clock.monotonic() - @began)
+}
+
+fn add(edit pending: List<u8>, bytes: [u8]) {
+  for chunk in bytes.chunks(write_bytes) {
+    pending.extend(chunk)
+    if pending.size < write_bytes { continue }
+    io.write_stdout(pending)
+    pending.clear()
+
+    // A write to a file never waits, and the commands need a turn. After a cancel, the next write
+    // fails.
+    _ = tasks.yield_now()
+  }
 }
 
 // A page with a hole is better than no page, so this carries on without a fallback it can't read.
