@@ -21,6 +21,7 @@ pub type Assembly {
   pub readonly page: List<Piece> = [],
   // When each run was handed out to be started.
   pub readonly starts: Map<RunId, Duration> = Map(),
+  max_output: Int?,
   now: Duration = 0s,
   // A slot that's settled early stays here until it comes to the top.
   expiries: Heap<Expiry> = Heap(),
@@ -31,14 +32,15 @@ pub type Assembly {
   to_visit: Deque<SlotId> = Deque(),
   // The runs that have lost a slot, and so may have to be stopped.
   maybe_unwanted: List<RunId> = [],
-  // The runs that failed by printing a bad tag, and whose processes are still going.
+  // The runs that failed because of what they printed, and whose processes are still going.
   to_interrupt: List<RunId> = [],
   runs_considered: Int = 0,
   portions_taken: Int = 0,
 }
 
-pub fn Assembly.new(page: [Part], deadline: Duration) -> Assembly {
-  var assembly = Assembly { board: Board.new(deadline) }
+// A command fails if it prints more than `max_output` bytes.
+pub fn Assembly.new(page: [Part], deadline: Duration, max_output: Int? = none) -> Assembly {
+  var assembly = Assembly { board: Board.new(deadline), max_output }
   for part in page {
     match part {
       :text(bytes) => assembly.page.push(:text(bytes))
@@ -78,15 +80,20 @@ pub fn Assembly.next_deadline(self) -> Duration {
 // A command that's being stopped may still print or exit, and that's ignored.
 pub fn Assembly.record_output(edit self, run: RunId, chunk: [u8]) {
   if not @is_running(run) { return }
-  parts = @scanners.get_or_insert(run, Scanner.new()).add(chunk) catch bad {
-    @record_failure(run, :bad_tag(bad))
-    @to_interrupt.push(run)
-    return
+  edit output = @scanners.get_or_insert(run, Scanner.new())
+  if @max_output is some(limit) and output.bytes_added + chunk.size > limit {
+    return @interrupt(run, :too_much_output)
   }
 
+  parts = output.add(chunk) catch bad { return @interrupt(run, :bad_tag(bad)) }
   if parts.is_empty() { return }
   @board.add_output(run, parts)
   @visit_soon(run)
+}
+
+fn Assembly.interrupt(edit self, run: RunId, failure: Failure) {
+  @record_failure(run, failure)
+  @to_interrupt.push(run)
 }
 
 pub fn Assembly.record_success(edit self, run: RunId) {

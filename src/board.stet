@@ -9,7 +9,7 @@ pub type RunId = index of Board.runs
 
 // `left_processes` is a command that exited with 0 while something that it started was still
 // running, and so may have had more to print.
-pub type Failure = ended(exec.ExitStatus) | left_processes | bad_tag(BadTag)
+pub type Failure = ended(exec.ExitStatus) | left_processes | bad_tag(BadTag) | too_much_output
 
 // A run is `stopped` when no slot is waiting for it. A later request then needs a new run.
 pub type RunState = running | succeeded(at: Duration) | failed(Failure) | stopped

@@ -1,4 +1,4 @@
-// frontpage FOLDER [--deadline TIME] [--report FILE]
+// frontpage FOLDER [--deadline TIME] [--max-output BYTES] [--report FILE]
 //
 // Writes FOLDER/page.html to standard output, with each of its slots filled in, and then reports
 // on the timing.
@@ -19,14 +19,19 @@ import ./writer { Writer }
 data Options {
   folder: cli.File,         // has page.html, fragments/ and fallbacks/
   deadline: Deadline = 2s,  // the time for the whole page
+  max_output: ByteCount?,   // a command that prints more than this fails
   report: cli.File?,        // where to write the timing report, in place of standard error
 }
 
 Options is cli.Cli {
-  folder as "FOLDER", deadline as "--deadline TIME", report as "--report FILE"
+  folder as "FOLDER",
+  deadline as "--deadline TIME",
+  max_output as "--max-output BYTES",
+  report as "--report FILE"
 }
 
 type Deadline = Duration where it > 0s, "has to be above zero"
+type ByteCount = Int where it >= 0, "can't be negative"
 
 const exit_empty_slot: u8 = 1
 const exit_bad_input: u8 = 2
@@ -65,7 +70,7 @@ fn write_report(text: Str, file: Path?) {
   io.save_or_print(file, add => add("{text}\n"))
 }
 
-fn publish(site: Site, deadline: Duration, report_file: Path?) -> u8 {
+fn publish(site: Site, deadline: Duration, max_output: Int?, report_file: Path?) -> u8 {
   if report_file is some(file) and site.has_input(file) {
     return io.report(exit_bad_input, "frontpage: the report would overwrite part of the site")
   }
@@ -75,7 +80,7 @@ fn publish(site: Site, deadline: Duration, report_file: Path?) -> u8 {
     return io.report(exit_bad_input, "frontpage: page.html, line {bad.line}: {mistake}")
   }
 
-  var assembly = Assembly.new(page, deadline)
+  var assembly = Assembly.new(page, deadline, max_output)
   writer = assemble(edit assembly, site) catch e {
     return io.report(exit_output_lost, "frontpage: the page is incomplete: {e}")
   }
@@ -93,7 +98,7 @@ fn main() -> u8 {
   options = cli.read<Options>("frontpage") catch e { return cli.report(e) }
   site = Site.new(options.folder.path())
   (exit_code, received) = sockets.until_signal([:int, :term, :hup], time_to_stop, () => {
-    publish(site, options.deadline, options.report?.path()) catch e {
+    publish(site, options.deadline, options.max_output, options.report?.path()) catch e {
       io.report(exit_bad_input, "frontpage: {e}")
     }
   })

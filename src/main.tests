@@ -119,6 +119,16 @@ test "slots that expire before their commands can be started are reported as suc
   })
 }
 
+test "a command is stopped at the first byte past --max-output" {
+  with_page("[weather] [scores]", () => {
+    fragment("weather", [:stdout("sun"), :sleep(10ms), :stdout("ny")])
+    fragment("scores", [:stdout("2 - "), :sleep(10ms), :stdout("10"), :sleep(1h)])
+    process = start_command("site --deadline 1h --max-output 5")
+    expect process.wait_for_exit(1s) == 0 and process.stdout() == "sunny no scores"
+    expect process.stderr().contains("printed more than --max-output") and Exec.signals.has(:term)
+  })
+}
+
 test "a signal stops the commands, and nothing more is written" {
   with_page("top [weather] end", () => {
     fragment("weather", [:stdout("sun"), :sleep(1h)])

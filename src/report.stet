@@ -168,6 +168,7 @@ fn explain_fallback(assembly: Assembly, id: SlotId, reason: Reason) -> Text {
 fn explain_failure(failure: Failure) -> Text {
   match failure {
     :left_processes => "left a process running"
+    :too_much_output => "printed more than --max-output"
     :bad_tag(bad) => "printed a bad tag on line {bad.line}: {bad.mistake.message}"
     :ended(:exited(code)) => "exited with {code}"
     :ended(:killed(signal)) => "was killed by signal {signal}"

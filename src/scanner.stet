@@ -11,6 +11,7 @@ pub type Part = text(Frozen<List<u8>>) | tag(Frozen<Tag>)
 pub data BadTag { line: Int, mistake: Mistake }
 
 pub type Scanner {
+  pub readonly bytes_added: Int = 0,
   // The bytes that aren't in a part yet, and the line that they begin on.
   rest: List<u8> = [],
   line: Int = 1,
@@ -24,6 +25,7 @@ pub fn Scanner.new() -> Scanner { Scanner {} }
 
 // Takes more bytes, which may end anywhere, and returns the parts that they complete.
 pub fn Scanner.add(edit self, chunk: [u8]) -> List<Part> fails BadTag {
+  @bytes_added += chunk.size
   @rest.extend(chunk)
   var parts = List<Part>(), start = 0
   loop {

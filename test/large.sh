@@ -46,3 +46,10 @@ fragment forks 'echo "<!--#fragment forks $1a --><!--#fragment forks $1b -->"'
 : > site/fallbacks/forks
 echo 'forks x' | page
 assemble --deadline 500ms
+
+echo "A command that prints without end is cut off by --max-output."
+fragment floods 'exec yes'
+printf quiet > site/fallbacks/floods
+echo floods | page
+assemble --deadline 3s --max-output 1000000
+[ "$(cat out)" = quiet ] && grep -q 'printed more than' report || fail "$(cat report)"
