@@ -76,14 +76,25 @@ pub type Board {
     }
   }
 
-  // No slot has longer than its tag, its parent or the page allows.
-  claim every id: SlotId, slot in @slots {
-    slot.deadline <= @deadline
-      and slot.deadline <= slot.asked + slot.tag.time_limit
-      and if slot.parent is some(parent) {
-        parent < id and slot.deadline <= @slots[parent].deadline
-      }
+  // Nor does a slot that's settled keep a command going.
+  claim every id: RunId, run in @runs {
+    every waiter in run.waiting {
+      Int(waiter) < @slots.size and @slots[waiter].run == id and @slots[waiter].state is :open
+    }
   }
+
+  // A slot has the time that its tag allows, or all that its parent or the page has left if that's
+  // less.
+  claim every id: SlotId, slot in @slots {
+    match slot.parent {
+      none => slot.asked == 0s and slot.deadline == min(slot.tag.time_limit, @deadline)
+      some(parent) => parent < id
+        and slot.deadline == min(slot.asked + slot.tag.time_limit, @slots[parent].deadline)
+    }
+  }
+
+  // So no slot outlasts the page.
+  claim every slot in @slots { slot.deadline <= @deadline }
 
   // No slot is inside another with the same request, at any depth.
   claim every slot in @slots {
@@ -139,6 +150,7 @@ fn Board.run_for(edit self, request: Request) -> RunId {
 }
 
 fn Board.add_slot(edit self, tag: Frozen<Tag>, parent: SlotId?, now: Duration) -> SlotId {
+  proved require parent is not none or now == 0s
   proved require not chain_to(@slots, parent).has(tag.request)
 
   limit = if parent is some(outer) { @slots[outer].deadline } else { @deadline }
@@ -199,6 +211,17 @@ pub fn Board.take_part(edit self, id: SlotId, now: Duration) -> Taken {
 pub fn Board.complete(edit self, id: SlotId, now: Duration) -> Bool {
   require @is_open(id)
 
+  // A fragment that was in time is never held back.
+  claim result
+    == old (@runs[@slots[id].run].state is :succeeded(exited)
+      and exited < @slots[id].deadline
+      and @slots[id].pieces.size == @runs[@slots[id].run].parts.size
+      and every piece in @slots[id].pieces {
+        if piece is :slot(nested) { @slots[nested].state is not :open }
+      })
+
+  claim result == (@slots[id].state is :fragment(_))
+
   run = @slots[id].run
   :succeeded(at) = @runs[run].state else return false
   if at >= @slots[id].deadline or @is_behind(id) { return false }
@@ -239,6 +262,11 @@ pub fn Board.give_up(edit self, run: RunId, take failure: Failure) {
 
 // Marks a run as stopped if it's still going and no slot wants it, and returns whether it did.
 pub fn Board.stop_if_unwanted(edit self, run: RunId) -> Bool {
+  require Int(run) < @runs.size
+  claim result
+    == (old @runs[run].state is :running
+      and every id: SlotId, slot in @slots { slot.run != run or not @is_open(id) })
+
   if @runs[run].state is not :running or not @runs[run].waiting.is_empty() { return false }
   @runs[run].state = :stopped
   true

@@ -28,6 +28,11 @@ pub table Mistake | message: Str {
 const name_bytes = ascii_set_where(c => c is 'a'..='z' | 'A'..='Z' | '0'..='9' | '_' | '-' | '.')
 
 fn is_name(text: Str) -> Bool {
+  // A name stays inside its folder.
+  claim if result {
+    not text.bytes.has('/') and text != "" and text != "." and text != ".."
+  }
+
   text.size > 0 and text[0] is not '.' | '-' and text.bytes.all(byte => name_bytes.has(byte))
 }
 
