@@ -3,6 +3,10 @@ import exec
 import io
 import ./tags { Name, Request }
 
+// How long a command's own processes may outlast it. Ordinary scripts need this, since bash doesn't
+// wait for the second command in `head <(command)`.
+const straggler_time = 250ms
+
 pub type Site { folder: Path }
 
 pub fn Site.new(folder: Path) -> Site { Site { folder } }
@@ -25,7 +29,7 @@ pub fn Site.start(self, request: Request) -> exec.StartResult {
     error: :inherit,
     folder: @folder,
     // Whatever the command starts ends with it, even in a session of its own.
-    group: :tree(0s),
+    group: :tree(straggler_time),
   }
 
   exec.start(exec.any_program("./fragments/{request.command}", request.arguments), options)

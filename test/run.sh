@@ -50,6 +50,11 @@ page '{{fails}}{{crashes}}{{locked}}{{leaves}}'
 expect_page '(fails)(crashes)(locked)(leaves)'
 expect_gone site/left
 
+echo "A process that ends just after its command still counts as part of it."
+fragment straggles '(sleep 0.01; printf " and the rest") & printf half'
+page '{{straggles}}'
+expect_page 'half and the rest'
+
 echo "A late command gets SIGTERM, and is killed with all that it started if it ignores that."
 fragment polite 'trap "touch cleaned; exit 0" TERM; printf half; sleep 60 & wait'
 fragment stubborn 'trap "" TERM; echo $$ > stubborn; setsid sleep 60 & echo $! > escaped; wait'
