@@ -16,9 +16,10 @@ pub fn Site.page_file(self) -> Path { "{@folder}/page.html" }
 pub fn Site.read_fallback(self, name: Name) -> List<u8> { io.read("{@folder}/fallbacks/{name}") }
 
 pub fn Site.has_input(self, path: Path) -> Bool {
-  io.is_within(path, @page_file())
-    or io.is_within(path, "{@folder}/fragments")
-    or io.is_within(path, "{@folder}/fallbacks")
+  inputs: [Path; 3] = [@page_file(), "{@folder}/fragments", "{@folder}/fallbacks"]
+
+  // A pipe's path, such as /dev/fd/63, leads nowhere that this program may look.
+  inputs.any(input => io.is_within(path, input) catch io.Error { reason: :denied, .. } { false })
 }
 
 // A fragment's output chooses requests, so only the programs in fragments/ can be started, and no

@@ -98,3 +98,8 @@ for signal in KILL TERM; do
     || fail "a process outlived SIG$signal"
 done
 [ -e site/cleaned ] || fail "SIGTERM left no chance to clean up"
+
+echo "The report can go to a pipe."
+page 'text'
+{ "$PROGRAM" site --report /dev/fd/3 3>&1 > /dev/null; } | cat > out
+grep -q 'held up by' out || fail "the report didn't arrive"
