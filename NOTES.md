@@ -13,3 +13,18 @@
 5. Identical requests share one command, and it keeps running as long as any slot still has time to use it.
 6. A command that no slot can use is stopped, and nothing is left running when the program ends.
 7. The report blames what really held each portion up.
+
+## Other rules
+- A command that ends exactly at a slot's deadline is late. What counts is when the assembler sees it end.
+- A nested slot that runs out of its parent's time falls back first, so the parent is still shown.
+- A result or a failure is shared with later identical requests, and nothing is retried. But a command that was stopped, because no slot had time for it, is started again for a later request.
+- A chain is followed only through open slots. So if a ring passes through a fragment that's already late, failed or refused, it ends at that fallback, and the fragments around it are shown.
+- A command runs in the page's folder, with no input, and with the assembler's environment and standard error.
+- A command that's no longer wanted gets SIGTERM, and 250 ms later SIGKILL, along with all that it started. SIGINT, SIGTERM and SIGHUP stop every command that way, and there's then no report.
+- A command fails if a process that it started is still running 250 ms after it exits, since its output may be incomplete. That process is killed.
+- A command that can't start, as when the system is out of processes or file descriptors, fails.
+- A tag ends at the first `-->`, even in quotes. A bad tag in a command's output fails that command. One in the page stops the program before anything is run or written.
+- A name has only ASCII letters, digits, `_`, `-` and `.`, and doesn't begin with `-` or `.`.
+- A fallback is written as it is, and tags in it aren't filled. Neither it nor the page can be a link that leaves the folder, though a command can.
+- Only the deadline limits the number of slots and commands. Fragments that multiply into millions of slots can take gigabytes, and seconds past the deadline to write and report.
+- The report has no rows for blank text, or for the slots inside one that fell back. It names writing as a holdup from 10 ms. It can't be saved over the page, or in fragments/ or fallbacks/.
