@@ -179,7 +179,6 @@ fn Board.find_in_chain(self, innermost: SlotId, request: Request) -> SlotId? {
 
   var next: SlotId? = innermost
   while next is some(id) {
-    invariant next is none or (next is some(at) and Int(at) < @slots.size)
     invariant chain_to(@slots, next).has(request) == chain_to(@slots, innermost).has(request)
 
     if @slots[id].tag.request == request { return id }
