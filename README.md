@@ -58,8 +58,9 @@ The record of slots and runs in src/board.stet is proved to keep these rules:
 - Apart from runs that were stopped, a request has one run. A run is never marked as stopped while
   a slot is waiting for it, and always is if it's checked while it's running and none is.
 
-It's also proved that a name which passes the check on names can't be a path, and that the report
-blames a portion above only if that one was ready later, and last of those above.
+It's also proved that a name which passes the check on names can't be a path. And given the times
+at which the portions were ready, the one above that's picked for blame was really ready later, and
+was the last of those above.
 
 ## What's only tested
 - Acting on that record at the right moment: expiring slots, giving a ring's fragment its fallback,
