@@ -92,6 +92,27 @@ test "a command carries on for a slot that's asked for just as its last one expi
   expect played.written == [(50, "(b)"), (70, "B")] and played.processes.size == 2
 }
 
+test "a command carries on for a tag that has been printed, and has no slot yet" {
+  scripts: List<(Text, Script)> = [
+    ("a", prints("1[c]2[c]3[b]", 50)),
+    ("b", prints("B", 70)),
+    ("c", prints("", 1)),
+  ]
+  played = play("[within=50ms b][a]", scripts, steps: each(1, 2, 5))
+  expect played.written.map(((_, text)) => text) == ["(b)", "123B"]
+  expect played.processes.filter(line => line.ends_with(" b")) == ["0 start b"]
+}
+
+test "a stop that had to wait for the printed tags isn't forgotten" {
+  scripts: List<(Text, Script)> = [
+    ("a", prints("1[c]", 50)),
+    ("b", prints("B", 500)),
+    ("c", prints("C", 100)),
+  ]
+  played = play("[within=50ms b][a]", scripts, steps: 1)
+  expect played.processes == ["0 start b", "0 start a", "51 start c", "54 stop b"]
+}
+
 test "a bad tag fails its fragment, and stops the command" {
   running = play("[a]", [("a", Script { prints: [(10, "<[../sh]>")], exits_at: 500 })])
   expect running.written == [(10, "(a)")] and running.processes.last() == "10 stop a"

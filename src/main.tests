@@ -43,6 +43,47 @@ test "the page is written from the top as its parts are settled" {
   })
 }
 
+test "the page has two seconds, unless --deadline says otherwise" {
+  sim.set_max_delay(0ms)
+  (options, deadline) = each(("", 2s), ("--deadline 50ms", 50ms), ("--deadline 1m", 1m))
+  with_page("[within=1h weather]", () => {
+    fragment("weather", [:sleep(1h)])
+    process = start_command("site {options}")
+    _ = tasks.sleep(deadline - 1ms)
+    expect process.stdout() == ""
+    expect process.wait_for_exit(2ms) == 0 and process.stdout() == "no weather"
+  })
+}
+
+// The runner starts and stops only a few in each round, and these give it no news to wake it.
+test "many slow, silent commands all start at once, and all stop at their deadline" {
+  sim.set_max_delay(0ms)
+  count = each(16, 17, 100)
+  with_page(List.filled_by(count, n => "[within=500ms weather {n}]").join("") + "[scores]", () => {
+    Exec.register("./fragments/weather", Script { steps: [:sleep(1h)], ignores_signals: true })
+    fragment("scores", [:sleep(1h)])
+    process = start_command("site")
+    _ = tasks.sleep(1ms)
+    expect Exec.calls.size == count + 1
+    _ = tasks.sleep(498ms)
+    expect Exec.signals.is_empty()
+    _ = tasks.sleep(2ms)
+    expect Exec.signals.count(signal => signal is :term) == count
+    expect process.wait_for_exit(2s) == 0
+  })
+}
+
+// Each of these tags takes the Assembly a step, so they need several rounds with no news between.
+test "a fragment with very many slots is written as soon as it's complete" {
+  sim.set_max_delay(0ms)
+  with_page(List.filled(60, "[news]").join(""), () => {
+    fragment("news", [:sleep(100ms), :stdout(with_tags("[weather]").repeat(100))])
+    fragment("weather", [:stdout(".")])
+    process = start_command("site")
+    expect process.wait_for_exit(101ms) == 0 and process.stdout() == ".".repeat(6000)
+  })
+}
+
 test "identical requests start one process" {
   with_page("[weather 'New York'] [weather New\\ York]", () => {
     fragment("weather", [:stdout("snow")])

@@ -21,7 +21,13 @@ pub data Playback {
 
 data Process { run: RunId, started: Int, script: Script }
 
-pub fn play(page: Str, scripts: [(Text, Script)], deadline: Int = 1000) -> Playback {
+// `steps` is how much of `catch_up` fits in a millisecond.
+pub fn play(
+  page: Str,
+  scripts: [(Text, Script)],
+  deadline: Int = 1000,
+  steps: Int = 10_000,
+) -> Playback {
   var playback = Playback {
     assembly: Assembly.new(scanner.scan_all(with_tags(page)), deadline * 1ms),
   }
@@ -31,7 +37,7 @@ pub fn play(page: Str, scripts: [(Text, Script)], deadline: Int = 1000) -> Playb
     edit assembly = playback.assembly
     assembly.advance(now * 1ms)
     for process in processes { deliver(process, now, edit assembly) }
-    assembly.catch_up(10_000)
+    assembly.catch_up(steps)
 
     while assembly.next_portion() is some(portion) {
       playback.written.push(

@@ -34,6 +34,12 @@ fragment meet 'touch "here-$1"; until [ -e "here-$2" ]; do sleep 0.01; done; pri
 page '{{meet a b}} {{meet b a}}'
 expect_page 'a b'
 
+echo "So do a hundred, though none prints or ends until the last has started."
+fragment gathers 'if [ "$1" = 100 ]; then touch all-here; fi
+until [ -e all-here ]; do sleep 0.2; done; printf .'
+page "$(seq -f '{{gathers %g}}' -s '' 100)"
+expect_page "$(seq 100 | sed 's/.*/./' | tr -d '\n')"
+
 echo "No shell sees the arguments, and a shared command runs once."
 fragment show 'echo run >> runs; printf "[%s]" "$@"'
 page '{{show "$(id)" ";" -n}}{{show "$(id)" \; -n}}'
