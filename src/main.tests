@@ -3,6 +3,7 @@ import exec { Script, ScriptStep }
 import sim
 import tasks
 import server/scenarios { CommandResult, read_file, run_command, start_command }
+import ./model { Draw }
 import ./playback { with_tags }
 
 with scenarios
@@ -16,6 +17,10 @@ fn with_page(page: Str, scene: fn()) {
       ("site/page.html", text),
       ("site/fallbacks/weather", "no weather"),
       ("site/fallbacks/scores", "no scores"),
+      ("site/fallbacks/c0", "(c0)"),
+      ("site/fallbacks/c1", "(c1)"),
+      ("site/fallbacks/c2", "(c2)"),
+      ("site/fallbacks/c3", "(c3)"),
     ],
     () => {
       Exec.only_scripts = true
@@ -208,4 +213,48 @@ fn whole_pages(holes: List<Text>) -> List<Text> {
   }
 
   news.flat_map(first => weathers.map(second => "{first}|{second}"))
+}
+
+test "what's written, started and stopped matches the model, to the millisecond" (draw: Draw) {
+  sim.set_max_delay(0ms)
+  paper = draw.without_rings().without_ties()
+  expected = paper.modeled()
+  with_page(paper.page(), () => {
+    for (name, script) in paper.scripts() { fragment(name, steps_of(script), script.code) }
+    began = Clock.monotonic()
+    process = start_command("site --deadline {paper.deadline}ms")
+
+    // Nothing is ever undone, so it's enough to look just before and just after each event.
+    events = expected.written.map(((at, _)) => at) + expected.processes.map(line => time_of(line))
+    for now in events.flat_map(at => [at - 1, at + 1]).filter(at => at > 0).sorted() {
+      _ = tasks.sleep(began + now * 1ms - Clock.monotonic())
+      expect process.stdout()
+        == expected.written.filter(((at, _)) => at < now).map(((_, text)) => text).join("")
+
+      // The fake doesn't say which process got a signal, but the wrong one would spoil the page.
+      so_far = expected.processes.filter(line => time_of(line) < now)
+      expect Exec.signals.count(signal => signal is :term)
+        == so_far.count(line => line.contains(" stop "))
+      expect Exec.calls.map(words => words[0].trim_prefix("./fragments/")).sorted()
+        == so_far.filter_map(line => line.cut_text(" start ").1).sorted()
+    }
+
+    expect process.wait_for_exit(1ms) == 0
+  })
+}
+
+fn steps_of(script: playback.Script) -> List<ScriptStep> {
+  var steps = List<ScriptStep>(), now = 0
+  for (at, text) in script.prints {
+    steps.append([:sleep((at - now) * 1ms), :stdout(with_tags(text))])
+    now = at
+  }
+
+  steps.push(:sleep((script.exits_at - now) * 1ms))
+  steps
+}
+
+// The lines of a Playback's `processes` are such as "100 stop scores".
+fn time_of(line: Str) -> Int {
+  line.cut(' ').0.to_int() else panic("a line begins with its time")
 }

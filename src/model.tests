@@ -5,17 +5,17 @@ import ./playback { Script, play }
 const command_count = 4
 
 // With so few times, many things happen in the same millisecond.
-type Delay = Int where 0 <= it <= 4
-type Limit = Int where 1 <= it <= 12
-type Choice = Int where 0 <= it < 12
+pub type Delay = Int where 0 <= it <= 4
+pub type Limit = Int where 1 <= it <= 12
+pub type Choice = Int where 0 <= it < 12
 
-data Ask { delay: Delay, choice: Choice, limit: Limit? }
-type Asks = List<Ask> where it.size <= 3
-data Behavior { asks: Asks, last_delay: Delay, choice: Choice }
+pub data Ask { delay: Delay, choice: Choice, limit: Limit? }
+pub type Asks = List<Ask> where it.size <= 3
+pub data Behavior { asks: Asks, last_delay: Delay, choice: Choice }
 
 // What a command does, in milliseconds from its start. It prints <N, its tags, and then >.
-data Plan { tags: List<Include>, exits_at: Int, succeeds: Bool }
-data Include { at: Int, command: Int, limit: Int? }
+pub data Plan { tags: List<Include>, exits_at: Int, succeeds: Bool }
+pub data Include { at: Int, command: Int, limit: Int? }
 
 // `first` is the first command that it may include.
 fn plan(behavior: Behavior, first: Int) -> Plan {
@@ -119,28 +119,71 @@ fn Model.settle(self, id: Int) -> (Int, Text) {
   (at, text + ">")
 }
 
-test "the page, its times and its processes match the model" (
-  page: Asks,
-  behaviors: [Behavior; 4],
-  deadline: Limit,
-) {
-  plans = List.filled_by(command_count, n => plan(behaviors[n], n + 1))
-  top = plan(Behavior { asks: page, last_delay: 0, choice: 0 }, 0).tags
-  var model = Model { plans }
-  for include in top { model.add_slot(include, 0, 3 * deadline, 3 * deadline) }
-  for command in 0..command_count { model.run_command(command) }
+// A page and its commands, c0 to c3, as a test draws them.
+pub data Draw { page: Asks, behaviors: [Behavior; 4], deadline: Limit }
 
-  var expected = List<(Int, Text)>(), written_at = 0
-  for id in 0..top.size {
-    (at, text) = model.settle(id)
-    written_at = max(written_at, at)
-    expected.push((written_at, text))
+pub data Newspaper { top: List<Include>, plans: List<Plan>, deadline: Int }
+
+pub fn Draw.without_rings(self) -> Newspaper {
+  Newspaper {
+    top: plan(Behavior { asks: @page, last_delay: 0, choice: 0 }, 0).tags,
+    plans: List.filled_by(command_count, n => plan(@behaviors[n], n + 1)),
+    deadline: 3 * @deadline,
+  }
+}
+
+// A real loop hears of two things in the same millisecond in either order, so this spreads them
+// out. A command's news comes at a sum of times, at most one from each command, and each of those
+// gets a different digit in its command's own place. News then comes at multiples of 4 ms, and
+// deadlines halfway between.
+pub fn Newspaper.without_ties(self) -> Newspaper {
+  tick = 4 * 5.pow(command_count)
+  var paper = Newspaper { ..self, deadline: @deadline * tick + 2 }
+  for edit include in paper.top { include.limit = include.limit.map(ms => ms * tick + 2) }
+  for command, edit its_plan in paper.plans {
+    place = 4 * 5.pow(command)
+    its_plan.exits_at = its_plan.exits_at * tick + 4 * place
+    for position, edit include in its_plan.tags {
+      include.at = include.at * tick + (position + 1) * place
+      include.limit = include.limit.map(ms => ms * tick + 2)
+    }
   }
 
-  scripts = List.filled_by(command_count, n => ("c{n}", plans[n].script(n)))
-  played = play(top.map(include => include.tag()).join(""), scripts, 3 * deadline)
-  expect played.written == expected
-  expect played.processes.sorted() == model.processes.sorted()
+  paper
+}
+
+pub fn Newspaper.page(self) -> Text { @top.map(include => include.tag()).join("") }
+
+pub fn Newspaper.scripts(self) -> List<(Text, Script)> {
+  List.filled_by(command_count, n => ("c{n}", @plans[n].script(n)))
+}
+
+// As in a Playback, but `processes` is sorted.
+pub data Outcome { written: List<(Int, Text)>, processes: List<Text> }
+
+pub fn Newspaper.modeled(self) -> Outcome {
+  var model = Model { plans: @plans }
+  for include in @top { model.add_slot(include, 0, @deadline, @deadline) }
+  for command in 0..command_count { model.run_command(command) }
+
+  var written = List<(Int, Text)>(), written_at = 0
+  for id in 0..@top.size {
+    (at, text) = model.settle(id)
+    written_at = max(written_at, at)
+    written.push((written_at, text))
+  }
+
+  Outcome { written, processes: model.processes.sorted() }
+}
+
+pub fn Newspaper.played(self) -> Outcome {
+  played = play(@page(), @scripts(), @deadline)
+  Outcome { written: played.written, processes: played.processes.sorted() }
+}
+
+test "the page, its times and its processes match the model" (draw: Draw) {
+  paper = draw.without_rings()
+  expect paper.played() == paper.modeled()
 }
 
 // Whether a chain of includes leads from one command to another, without passing through `avoid`.
