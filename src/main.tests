@@ -197,8 +197,8 @@ test "whenever commands hang, die or fail, each slot is whole or its fallback" {
       0 => expect whole_pages([]).has(result.stdout)
       1 => expect whole_pages([""]).has(result.stdout)
       2 => expect result.stdout == ""  // The page couldn't be read.
-      // The simulation failed a write, or killed the program.
-      3 | 137 => expect whole_pages([""]).any(page => page.starts_with(result.stdout))
+      // The simulation failed a write, or sent the program SIGKILL or SIGTERM.
+      3 | 137 | 143 => expect whole_pages([""]).any(page => page.starts_with(result.stdout))
       else => panic("it exited with {result.exit_code}")
     }
   })
