@@ -215,9 +215,12 @@ fn whole_pages(holes: List<Text>) -> List<Text> {
   news.flat_map(first => weathers.map(second => "{first}|{second}"))
 }
 
-test "what's written, started and stopped matches the model, to the millisecond" (draw: Draw) {
+test "what's written, started and stopped matches the model, to the millisecond" (
+  draw: Draw,
+  seed: u32,
+) {
   sim.set_max_delay(0ms)
-  paper = draw.without_rings().without_ties()
+  paper = each(draw, Draw.busy(seed)).without_rings().without_ties()
   expected = paper.modeled()
   with_page(paper.page(), () => {
     for (name, script) in paper.scripts() { fragment(name, steps_of(script), script.code) }

@@ -1,5 +1,7 @@
 // Compares the Assembly with a model that has no events or queues. A command here only includes
 // later ones, so the model can work out each command's slots and runs in turn, from the top down.
+import arrays
+import random
 import ./playback { Script, play }
 
 const command_count = 4
@@ -122,6 +124,28 @@ fn Model.settle(self, id: Int) -> (Int, Text) {
 // A page and its commands, c0 to c3, as a test draws them.
 pub data Draw { page: Asks, behaviors: [Behavior; 4], deadline: Limit }
 
+// Generated values lean small, so few of their pages are deep. These have more tags and more time.
+pub fn Draw.busy(seed: u32) -> Draw {
+  var rng = random.new(seed)
+  Draw {
+    page: busy_asks(edit rng),
+    behaviors: arrays.map([0; 4], _ => Behavior {
+      asks: busy_asks(edit rng),
+      last_delay: rng.below(5),
+      choice: rng.below(12),
+    }),
+    deadline: 4 + rng.below(9),
+  }
+}
+
+fn busy_asks(edit rng: random.Rng) -> Asks {
+  List.filled_by(1 + rng.below(3), _ => Ask {
+    delay: rng.below(3),
+    choice: rng.below(12),
+    limit: if rng.below(3) == 0 { 1 + rng.below(12) } else { none },
+  })
+}
+
 pub data Newspaper { top: List<Include>, plans: List<Plan>, deadline: Int }
 
 pub fn Draw.without_rings(self) -> Newspaper {
@@ -129,6 +153,13 @@ pub fn Draw.without_rings(self) -> Newspaper {
     top: plan(Behavior { asks: @page, last_delay: 0, choice: 0 }, 0).tags,
     plans: List.filled_by(command_count, n => plan(@behaviors[n], n + 1)),
     deadline: 3 * @deadline,
+  }
+}
+
+pub fn Draw.with_rings(self) -> Newspaper {
+  Newspaper {
+    ..@without_rings(),
+    plans: List.filled_by(command_count, n => plan(@behaviors[n], 0)),
   }
 }
 
@@ -181,8 +212,8 @@ pub fn Newspaper.played(self) -> Outcome {
   Outcome { written: played.written, processes: played.processes.sorted() }
 }
 
-test "the page, its times and its processes match the model" (draw: Draw) {
-  paper = draw.without_rings()
+test "the page, its times and its processes match the model" (draw: Draw, seed: u32) {
+  paper = each(draw, Draw.busy(seed)).without_rings()
   expect paper.played() == paper.modeled()
 }
 
