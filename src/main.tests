@@ -146,6 +146,23 @@ test "the report goes to standard error, or to the file that's named" {
   })
 }
 
+test "the report has the times at which things really happened" {
+  sim.set_max_delay(0ms)
+  with_page("[news][within=150ms scores]", () => {
+    fragment("news", [:sleep(100ms), :stdout(with_tags("[weather]")), :sleep(20ms)])
+    fragment("weather", [:sleep(200ms)])
+    fragment("scores", [:sleep(1h)])
+    expect run_command("site").stderr == """
+      portion    holds     asked  started  deadline  ready  written  held up by
+      news       fragment      0        0      2000    300      300  weather, inside it
+        weather  fragment    100      100      2000    300           its command
+      scores     fallback      0        0       150    150      300  its command, which was late; then news, above
+      Times are in milliseconds. The page took 300, and had 3 commands for 3 slots.
+
+      """
+  })
+}
+
 test "the report never overwrites an input, and the exit code says if it was lost" {
   with_page("text", () => {
     input = each("page.html", "fragments/weather", "fallbacks/scores")

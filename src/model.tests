@@ -192,11 +192,48 @@ pub fn Newspaper.scripts(self) -> List<(Text, Script)> {
 // As in a Playback, but `processes` is sorted.
 pub data Outcome { written: List<(Int, Text)>, processes: List<Text> }
 
-pub fn Newspaper.modeled(self) -> Outcome {
+fn Newspaper.model(self) -> Model {
   var model = Model { plans: @plans }
   for include in @top { model.add_slot(include, 0, @deadline, @deadline) }
   for command in 0..command_count { model.run_command(command) }
+  model
+}
 
+// A slot that's on the finished page. `command_ends` is when its command ended, or would have.
+pub data ShownSlot {
+  command: Int,
+  is_fragment: Bool,
+  asked: Int,
+  started: Int,
+  command_ends: Int,
+  deadline: Int,
+  ready: Int,
+  nested: List<ShownSlot>,
+}
+
+fn Model.shown(self, id: Int) -> ShownSlot {
+  ModelSlot { command, asked, deadline, command_ends, nested, .. } = @slots[id]
+  (ready, text) = @settle(id)
+  is_fragment = text.starts_with("<")
+  ShownSlot {
+    command,
+    is_fragment,
+    asked,
+    started: command_ends - @plans[command].exits_at,
+    command_ends,
+    deadline,
+    ready,
+    nested: if is_fragment { nested.map(inner => @shown(inner)) } else { [] },
+  }
+}
+
+pub fn Newspaper.shown_slots(self) -> List<ShownSlot> {
+  model = @model()
+  List.filled_by(@top.size, id => model.shown(id))
+}
+
+pub fn Newspaper.modeled(self) -> Outcome {
+  model = @model()
   var written = List<(Int, Text)>(), written_at = 0
   for id in 0..@top.size {
     (at, text) = model.settle(id)

@@ -117,9 +117,12 @@ fn find_culprits(board: Board) -> List<SlotId> {
   // A nested slot has a higher id than its parent, so its own culprit is known by then.
   for at, slot in reverse board.slots {
     :succeeded(exited) = board.runs[slot.run].state else continue
-    waited_for = shown_inside(slot).filter(id => had_to_wait(board, culprits[Int(id)]))
+    waited_for =
+      shown_inside(slot).map(id => culprits[Int(id)]).filter(id => had_to_wait(board, id))
     last = waited_for.max_by(id => settled_at(board.slots[id])) else continue
-    if settled_at(board.slots[last]) > exited { culprits[at] = culprits[Int(last)] }
+
+    // A shared command may have exited long before this slot asked for it.
+    if settled_at(board.slots[last]) > max(exited, slot.asked) { culprits[at] = last }
   }
 
   culprits

@@ -1,7 +1,8 @@
+import ./model { Draw, ShownSlot }
 import ./playback { Script, play, prints }
 
-fn report_on(page: Str, scripts: [(Text, Script)]) -> Text {
-  played = play(page, scripts)
+fn report_on(page: Str, scripts: [(Text, Script)], deadline: Int = 1000) -> Text {
+  played = play(page, scripts, deadline)
   text(played.assembly, played.written.map(((at, _)) => at * 1ms))
 }
 
@@ -41,6 +42,17 @@ test "a result that was already there isn't blamed" {
   expect not lines.contains("inside it")
 }
 
+test "nor is a failure that was already there" {
+  lines = report_on("[b][a]", [
+    ("a", prints("[b]", 50)),
+    ("b", prints("[c]", 10)),
+    ("c", Script { prints: [], exits_at: 5, code: 1 }),
+  ]).lines()
+
+  expect lines[1].starts_with("b") and lines[1].ends_with("c, inside it")
+  expect lines[4].starts_with("  b") and lines[4].ends_with("which had already finished")
+}
+
 test "a refusal names its ring, and a failure its cause" {
   lines = report_on("[a][d][e]", [
     ("a", prints("[b]", 1)),
@@ -63,4 +75,63 @@ test "a slow reader is told apart from a slow command" {
 test "a request can't put control characters in the report" {
   request = "a '\u{1b}c'"
   expect not report_on("[{request}]", [(request, prints("", 1))]).contains("\u{1b}")
+}
+
+// The slots, from this one down, that were still waiting for their own commands until `time`.
+fn waiting_until(slot: ShownSlot, time: Int) -> List<Int> {
+  var commands = slot.nested.flat_map(inner => waiting_until(inner, time))
+  if slot.asked < time and min(slot.command_ends, slot.deadline) == time {
+    commands.push(slot.command)
+  }
+
+  commands
+}
+
+// There's more than one only if several slots inside this one tie.
+fn true_causes(slot: ShownSlot) -> List<Text> {
+  if slot.command_ends >= slot.deadline { return ["its command, which was late"] }
+  if not slot.is_fragment { return ["its command, which exited with 1"] }
+  if slot.ready == slot.asked { return ["a shared command, which had already finished"] }
+  if slot.ready == slot.command_ends { return ["its command"] }
+  waiting_until(slot, slot.ready).map(command => "c{command}, inside it")
+}
+
+// Returns the ways that each row may be right, for a slot and then for those inside it.
+fn true_rows(slot: ShownSlot, indent: Str, written: Str, endings: [Text]) -> List<List<Text>> {
+  holds = if slot.is_fragment { "fragment" } else { "fallback" }
+  cells = "{indent}c{slot.command} {holds} {slot.asked} {slot.started} {slot.deadline} {slot.ready}"
+  var rows: List<List<Text>> = [
+    true_causes(slot).flat_map(why => endings.map(ending => "{cells} {written}{why}{ending}")),
+  ]
+  for inner in slot.nested { rows.append(true_rows(inner, "{indent}  ", "", [""])) }
+  rows
+}
+
+test "every row has the model's times, and blames what was really waited for" (
+  draw: Draw,
+  seed: u32,
+) {
+  paper = each(draw, Draw.busy(seed)).without_rings()
+  slots = paper.shown_slots()
+  var expected = List<List<Text>>(), written = 0
+  for at, slot in slots {
+    written = max(written, slot.ready)
+    endings: List<Text> = if slot.ready == written {
+      [""]
+    } else {
+      slots[..at]
+        .filter(above => above.ready == written)
+        .map(above => "; then c{above.command}, above")
+    }
+
+    expected.append(true_rows(slot, "", "{written} ", endings))
+  }
+
+  lines = report_on(paper.page(), paper.scripts(), paper.deadline).lines()
+  rows = lines[1..lines.size - 1]
+  expect rows.size == expected.size
+  for at, row in rows {
+    indent = row[..row.skip(0, " ")]
+    expect expected[at].has(indent + row.words().list().join(" "))
+  }
 }
