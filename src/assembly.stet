@@ -44,7 +44,7 @@ pub fn Assembly.new(page: [Part], deadline: Duration, max_output: Int? = none) -
   for part in page {
     match part {
       :text(bytes) => assembly.page.push(:text(bytes))
-      :tag(tag) => {
+      :tag(tag, _) => {
         id = assembly.board.open(tag)
         assembly.watch_deadline(id)
         assembly.page.push(:slot(id))

@@ -109,7 +109,7 @@ pub type Board {
           :text(bytes) => @runs[slot.run].parts[at] is :text(printed) and bytes == printed
           :slot(nested) => Int(nested) < @slots.size
             and @slots[nested].parent == id
-            and @runs[slot.run].parts[at] is :tag(tag)
+            and @runs[slot.run].parts[at] is :tag(tag, _)
             and @slots[nested].tag == tag
             and (at >= slot.settled_pieces or @slots[nested].state is not :open)
         }
@@ -197,7 +197,7 @@ pub fn Board.take_part(edit self, id: SlotId, now: Duration) -> Taken {
       @slots[id].pieces.push(:text(bytes))
       :text
     }
-    :tag(tag) => {
+    :tag(tag, _) => {
       if @find_in_chain(id, tag.request) is some(outer) { return :repeats(outer) }
       nested = @add_slot(tag, id, now)
       @slots[id].pieces.push(:slot(nested))

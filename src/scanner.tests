@@ -1,7 +1,7 @@
 fn describe(parts: [Part]) -> List<Text> {
   parts.map(part => match part {
     :text(bytes) => bytes.value.utf8_lossy()
-    :tag(tag) => "[{tag.request.text()}]"
+    :tag(tag, _) => "[{tag.request.text()}]"
   })
 }
 
@@ -56,7 +56,7 @@ test "any bytes around a tag come back unchanged" (before: List<u8>, after: List
   (head, tail) = (before.filter(byte => byte != '#'), after.filter(byte => byte != '#'))
   found = scan_all(concat([head, "<!--#fragment a-->", tail])).map(part => match part {
     :text(bytes) => bytes.value
-    :tag(_) => copy "#".bytes
+    :tag(_, _) => copy "#".bytes
   })
 
   expect found.flat_map(bytes => bytes) == concat([head, "#", tail])
