@@ -1,7 +1,7 @@
 // Decides what happens to a page as time passes and its commands print and exit. It's told the time
 // and the news, and is asked what to start, stop and write, so it uses no ports.
 import ./board { Board, Failure, Piece, Reason, RunId, SlotId }
-import ./scanner { Part, Scanner }
+import ./scanner { Part, Scanner, source }
 import ./tags { Name }
 
 // What to write for one piece of the page. The fallbacks are only read when they're written.
@@ -36,12 +36,40 @@ pub type Assembly {
   to_interrupt: List<RunId> = [],
   runs_considered: Int = 0,
   portions_taken: Int = 0,
+  // All the chunks that were recorded for each run while it was running, joined together.
+  printed: ProofOnly<SpecMap<RunId, Output>> = proof_only(SpecMap()),
+}
+  // A command that succeeded has parts for exactly the bytes that it printed.
+  claim every id: RunId, run in @board.runs {
+    if run.state is :succeeded(_) { source(run.parts) == printed_by(@printed, id) }
+  }
+  claim every id: RunId, run in @board.runs {
+    if run.state is :running {
+      source(run.parts) + held_back(@scanners, id) == printed_by(@printed, id)
+    }
+  }
+  claim every id: RunId {
+    if @printed.has(id) or @scanners.has(id) { Int(id) < @board.runs.size }
+  }
+  claim every method except [record_output] { identical(@printed, old @printed) }
+
+spec data Output { bytes: List<u8> }
+
+spec fn printed_by(printed: SpecMap<RunId, Output>, run: RunId) -> [u8] {
+  if printed.get(run) is some(output) { output.bytes } else { [] }
+}
+
+spec fn held_back(scanners: Map<RunId, Scanner>, run: RunId) -> [u8] {
+  if scanners.get(run) is some(output) { output.held_back() } else { [] }
 }
 
 // A command fails if it prints more than `max_output` bytes.
 pub fn Assembly.new(page: [Part], deadline: Duration, max_output: Int? = none) -> Assembly {
   var assembly = Assembly { board: Board.new(deadline), max_output }
   for part in page {
+    invariant every run in assembly.board.runs { run.parts.is_empty() }
+    invariant assembly.scanners.is_empty() and every id: RunId { not assembly.printed.has(id) }
+
     match part {
       :text(bytes) => assembly.page.push(:text(bytes))
       :tag(tag, _) => {
@@ -79,27 +107,48 @@ pub fn Assembly.next_deadline(self) -> Duration {
 
 // A command that's being stopped may still print or exit, and that's ignored.
 pub fn Assembly.record_output(edit self, run: RunId, chunk: [u8]) {
+  // A chunk is added to its own run's output, unless that run has ended or now fails.
+  claim every id: RunId {
+    printed_by(@printed, id)
+      == printed_by(old @printed, id) + if id == run and @is_running(run) { chunk } else { [] }
+  }
+
   if not @is_running(run) { return }
   edit output = @scanners.get_or_insert(run, Scanner.new())
   if @max_output is some(limit) and output.bytes_added + chunk.size > limit {
-    return @interrupt(run, :too_much_output)
+    @board.give_up(run, :too_much_output)
+    return @interrupt(run)
   }
 
-  parts = output.add(chunk) catch bad { return @interrupt(run, :bad_tag(bad)) }
+  parts = output.add(chunk) catch bad {
+    @board.give_up(run, :bad_tag(bad))
+    return @interrupt(run)
+  }
+
+  @printed =
+    proof_only(@printed.with_entry(run, Output { bytes: printed_by(@printed, run) + chunk }))
   if parts.is_empty() { return }
   @board.add_output(run, parts)
   @visit_soon(run)
 }
 
-fn Assembly.interrupt(edit self, run: RunId, failure: Failure) {
-  @record_failure(run, failure)
+// Follows up on a run that has just failed because of what it printed.
+fn Assembly.interrupt(edit self, run: RunId) {
+  require not @is_running(run)
+
+  @scanners.swap_remove(run)
+  @visit_soon(run)
   @to_interrupt.push(run)
 }
 
 pub fn Assembly.record_success(edit self, run: RunId) {
   if not @is_running(run) { return }
   if take @scanners.swap_remove(run) is some(output) {
-    last_parts = output.finish() catch bad { return @record_failure(run, :bad_tag(bad)) }
+    last_parts = output.finish() catch bad {
+      @board.give_up(run, :bad_tag(bad))
+      return @visit_soon(run)
+    }
+
     @board.add_output(run, last_parts)
   }
 

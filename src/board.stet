@@ -133,6 +133,17 @@ spec fn chain_to(slots: [Slot], innermost: SlotId?) -> [Request] {
   slot.around + [slot.tag.request]
 }
 
+// The runs have the states and the output that they had, and any new one has just begun.
+pub spec fn only_adds_runs(before: [Run], after: [Run]) -> Bool {
+  before.size <= after.size and every at, run in after {
+    if at < before.size {
+      run.state == before[at].state and run.parts == before[at].parts
+    } else {
+      run.state is :running and run.parts.is_empty()
+    }
+  }
+}
+
 pub fn Board.new(deadline: Duration) -> Board { Board { deadline } }
 
 pub fn Board.is_open(self, id: SlotId) -> Bool { @slots[id].state is :open }
@@ -164,7 +175,11 @@ fn Board.add_slot(edit self, tag: Frozen<Tag>, parent: SlotId?, now: Duration) -
 }
 
 // Opens a slot for one of the page's own tags.
-pub fn Board.open(edit self, tag: Frozen<Tag>) -> SlotId { @add_slot(tag, none, 0s) }
+pub fn Board.open(edit self, tag: Frozen<Tag>) -> SlotId {
+  claim only_adds_runs(old @runs, @runs)
+
+  @add_slot(tag, none, 0s)
+}
 
 // Whether a slot's command has printed parts that the slot hasn't taken in.
 pub fn Board.is_behind(self, id: SlotId) -> Bool {
@@ -191,6 +206,7 @@ fn Board.find_in_chain(self, innermost: SlotId, request: Request) -> SlotId? {
 // Takes the next part into a slot, and opens a nested slot if that's a tag.
 pub fn Board.take_part(edit self, id: SlotId, now: Duration) -> Taken {
   require @is_open(id), @is_behind(id)
+  claim only_adds_runs(old @runs, @runs)
 
   match @runs[@slots[id].run].parts[@slots[id].pieces.size] {
     :text(bytes) => {
