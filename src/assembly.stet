@@ -1,6 +1,6 @@
 // Decides what happens to a page as time passes and its commands print and exit. It's told the time
 // and the news, and is asked what to start, stop and write, so it uses no ports.
-import ./board { Board, Failure, Piece, Reason, RunId, SlotId }
+import ./board { Board, Failure, Piece, Reason, RunId, Slot, SlotId }
 import ./scanner { Part, Scanner, source }
 import ./tags { Name }
 
@@ -52,6 +52,8 @@ pub type Assembly {
     if @printed.has(id) or @scanners.has(id) { Int(id) < @board.runs.size }
   }
   claim every method except [record_output] { identical(@printed, old @printed) }
+  claim every method { @page == old @page }
+  claim every method except [next_portion] { @portions_taken == old @portions_taken }
 
 spec data Output { bytes: List<u8> }
 
@@ -63,10 +65,25 @@ spec fn held_back(scanners: Map<RunId, Scanner>, run: RunId) -> [u8] {
   if scanners.get(run) is some(output) { output.held_back() } else { [] }
 }
 
+spec fn stands_for(slots: [Slot], piece: Piece, part: Part) -> Bool {
+  match piece {
+    :text(bytes) => part is :text(original) and bytes == original
+    :slot(id) => Int(id) < slots.size and part is :tag(tag, _) and slots[Int(id)].tag == tag
+  }
+}
+
 // A command fails if it prints more than `max_output` bytes.
 pub fn Assembly.new(page: [Part], deadline: Duration, max_output: Int? = none) -> Assembly {
+  claim result.page.size == page.size and result.portions_taken == 0
+  claim every at, piece in result.page { stands_for(result.board.slots, piece, page[at]) }
+
   var assembly = Assembly { board: Board.new(deadline), max_output }
-  for part in page {
+  for at, part in page {
+    invariant assembly.page.size == at
+    invariant every done, piece in assembly.page {
+      stands_for(assembly.board.slots, piece, page[done])
+    }
+
     invariant every run in assembly.board.runs { run.parts.is_empty() }
     invariant assembly.scanners.is_empty() and every id: RunId { not assembly.printed.has(id) }
 
@@ -250,6 +267,13 @@ pub fn Assembly.next_to_stop(edit self) -> RunId? {
 
 // Returns the next portion of the page, once that's settled.
 pub fn Assembly.next_portion(edit self) -> Portion? {
+  // Each piece of the page comes out once, in order, and as soon as it's asked for and is settled.
+  claim (result is not none)
+    == old (@page.get(@portions_taken) is some(next)
+      and not (next is :slot(id) and @board.is_open(id)))
+  claim @portions_taken == old @portions_taken + if result is none { 0 } else { 1 }
+  claim if result is some(portion) { portion == shown(@board.slots, @page[old @portions_taken]) }
+
   piece = try @page.get(@portions_taken)
   if piece is :slot(id) and @board.is_open(id) { return none }
   portion = @contents(piece)
@@ -259,16 +283,70 @@ pub fn Assembly.next_portion(edit self) -> Portion? {
 
 pub fn Assembly.is_done(self) -> Bool { @portions_taken == @page.size }
 
+// What the reader sees for a piece.
+spec fn shown(slots: [Slot], piece: Piece) -> [Content] {
+  match piece {
+    :text(bytes) => [Content.bytes(bytes)]
+    :slot(id) => shown_in(slots, Int(id))
+  }
+}
+
+// A slot shows all of its own pieces, or else only its fallback.
+spec fn shown_in(slots: [Slot], at: Int) -> [Content] {
+  decreases (max(slots.size - at, 0), 1, 0)
+
+  slot = slots.get(at) else return []
+  if slot.state is :fragment(_) {
+    shown_inside(slots, at, slot.pieces)
+  } else {
+    [Content.fallback(slot.tag.fallback)]
+  }
+}
+
+// This is `all_shown` for a slot's pieces, with a test of their ids so that the recursion ends.
+spec fn shown_inside(slots: [Slot], parent: Int, pieces: [Piece]) -> [Content] {
+  decreases (max(slots.size - parent, 0), 0, pieces.size)
+
+  last = pieces.last() else return []
+  shown_inside(slots, parent, pieces[..pieces.size - 1]) + match last {
+    :text(bytes) => [Content.bytes(bytes)]
+    :slot(id) => if parent < Int(id) < slots.size { shown_in(slots, Int(id)) } else { [] }
+  }
+}
+
+proof fn shows_each_piece(slots: [Slot], parent: Int, pieces: [Piece]) {
+  require every piece in pieces {
+    if piece is :slot(id) { parent < Int(id) < slots.size }
+  }
+
+  claim shown_inside(slots, parent, pieces) == all_shown(slots, pieces)
+
+  if pieces.size > 0 { shows_each_piece(slots, parent, pieces[..pieces.size - 1]) }
+}
+
+spec fn all_shown(slots: [Slot], pieces: [Piece]) -> [Content] {
+  pieces.flat_map(piece => shown(slots, piece))
+}
+
 // Commands choose how deep the slots go, so this doesn't recurse.
 fn Assembly.contents(self, outermost: Piece) -> Portion {
+  claim result == shown(@board.slots, outermost)
+
   var portion = List<Content>(), to_add: List<Piece> = [outermost]
   while to_add.pop() is some(piece) {
+    invariant portion + all_shown(@board.slots, to_add.reversed()) == shown(@board.slots, outermost)
+
     match piece {
       :text(bytes) => portion.push(:bytes(bytes))
       :slot(id) => {
         slot = @board.slots[id]
         match slot.state {
-          :fragment(_) => to_add.append(slot.pieces.reversed())
+          :fragment(_) => {
+            proof shows_each_piece(@board.slots, Int(id), slot.pieces)
+            prove shown(@board.slots, piece) == all_shown(@board.slots, slot.pieces)
+            prove (to_add + slot.pieces.reversed()).reversed() == slot.pieces + to_add.reversed()
+            to_add.append(slot.pieces.reversed())
+          }
           :fallback(_, _) => portion.push(:fallback(slot.tag.fallback))
           :open => panic("a settled slot has no open one inside it")
         }

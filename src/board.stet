@@ -177,6 +177,8 @@ fn Board.add_slot(edit self, tag: Frozen<Tag>, parent: SlotId?, now: Duration) -
 // Opens a slot for one of the page's own tags.
 pub fn Board.open(edit self, tag: Frozen<Tag>) -> SlotId {
   claim only_adds_runs(old @runs, @runs)
+  claim Int(result) == old @slots.size and @slots == old @slots + [@slots[result]]
+  claim @slots[result].tag == tag
 
   @add_slot(tag, none, 0s)
 }
