@@ -42,6 +42,9 @@ const time_to_stop = 5s
 
 // Runs the commands in this task, and writes the page in another.
 fn assemble(edit assembly: Assembly, site: Site) -> Writer {
+  // Nothing else gets into the page.
+  claim never uses Stdout except [Writer.write]
+
   began = Clock.monotonic()
 
   // The queue has room for the whole page, so the runner never waits for the writer.
