@@ -39,6 +39,14 @@ pub type Assembly {
   // All the chunks that were recorded for each run while it was running, joined together.
   printed: ProofOnly<SpecMap<RunId, Output>> = proof_only(SpecMap()),
 }
+  // No slot is still open once its deadline has come.
+  claim every slot in @board.slots {
+    if slot.state is :open { slot.deadline > @now }
+  }
+
+  // That's because each open slot has an expiry, and the soonest is on top.
+  claim are_watched(@board.slots, @expiries.items())
+
   // A command that succeeded has parts for exactly the bytes that it printed.
   claim every id: RunId, run in @board.runs {
     if run.state is :succeeded(_) { source(run.parts) == printed_by(@printed, id) }
@@ -52,8 +60,21 @@ pub type Assembly {
     if @printed.has(id) or @scanners.has(id) { Int(id) < @board.runs.size }
   }
   claim every method except [record_output] { identical(@printed, old @printed) }
+  claim every method except [advance] { @now == old @now }
   claim every method { @page == old @page }
   claim every method except [next_portion] { @portions_taken == old @portions_taken }
+
+spec fn are_watched(slots: [Slot], expiries: [Expiry]) -> Bool {
+  is_heap(expiries, is_sooner)
+    and every expiry in expiries {
+      Int(expiry.slot) < slots.size and expiry.deadline == slots[Int(expiry.slot)].deadline
+    }
+    and every at, slot in slots {
+      if slot.state is :open {
+        any expiry in expiries { Int(expiry.slot) == at }
+      }
+    }
+}
 
 spec data Output { bytes: List<u8> }
 
@@ -74,12 +95,15 @@ spec fn stands_for(slots: [Slot], piece: Piece, part: Part) -> Bool {
 
 // A command fails if it prints more than `max_output` bytes.
 pub fn Assembly.new(page: [Part], deadline: Duration, max_output: Int? = none) -> Assembly {
+  require deadline > 0s
   claim result.page.size == page.size and result.portions_taken == 0
   claim every at, piece in result.page { stands_for(result.board.slots, piece, page[at]) }
 
   var assembly = Assembly { board: Board.new(deadline), max_output }
   for at, part in page {
     invariant assembly.page.size == at
+      and assembly.now == 0s
+      and assembly.board.deadline == deadline
     invariant every done, piece in assembly.page {
       stands_for(assembly.board.slots, piece, page[done])
     }
@@ -91,7 +115,7 @@ pub fn Assembly.new(page: [Part], deadline: Duration, max_output: Int? = none) -
       :text(bytes) => assembly.page.push(:text(bytes))
       :tag(tag, _) => {
         id = assembly.board.open(tag)
-        assembly.watch_deadline(id)
+        watch_deadline(edit assembly.expiries, assembly.board.slots, id)
         assembly.page.push(:slot(id))
       }
     }
@@ -100,25 +124,41 @@ pub fn Assembly.new(page: [Part], deadline: Duration, max_output: Int? = none) -
   assembly
 }
 
-fn Assembly.watch_deadline(edit self, id: SlotId) {
-  @expiries.push(Expiry { deadline: @board.slots[id].deadline, slot: id }, is_sooner)
+fn watch_deadline(edit expiries: Heap<Expiry>, slots: [Slot], id: SlotId) {
+  proved require Int(id) + 1 == slots.size and are_watched(slots[..Int(id)], expiries.items())
+  claim are_watched(slots, expiries.items())
+
+  expiries.push(Expiry { deadline: slots[Int(id)].deadline, slot: id }, is_sooner)
 }
 
 // Moves the time on, and settles the slots whose deadlines have come. Call it before recording
 // news.
 pub fn Assembly.advance(edit self, now: Duration) {
   require now >= @now
+  claim @now == now
 
-  @now = now
-  while @expiries.peek() is some(next) and (next.deadline <= now or not @board.is_open(next.slot)) {
-    id = next.slot
-    @expiries.pop(is_sooner)
-    if @board.is_open(id) { @fall_back(id, :late) }
+  while @expiries.peek() is some(next) {
+    if not @board.is_open(next.slot) {
+      @expiries.pop(is_sooner)
+    } else if next.deadline <= now {
+      @fall_back(next.slot, :late, now)
+    } else {
+      break
+    }
   }
+
+  proof heap_root_is_minimum(@expiries.items(), is_sooner)
+  @now = now
 }
 
 // Returns the time by which `advance` has to be called again.
 pub fn Assembly.next_deadline(self) -> Duration {
+  // A loop that sleeps until then can't oversleep any slot's deadline.
+  claim every slot in @board.slots {
+    if slot.state is :open { result <= slot.deadline }
+  }
+
+  proof heap_root_is_minimum(@expiries.items(), is_sooner)
   if @to_visit.is_empty() { @expiries.peek()?.deadline else forever } else { @now }
 }
 
@@ -196,40 +236,46 @@ pub fn Assembly.catch_up(edit self, max_steps: Int) {
 
 fn Assembly.visit(edit self, id: SlotId) {
   if @board.runs[@board.slots[id].run].state is :failed(failure) {
-    @fall_back(id, :failed(failure))
+    @fall_back(id, :failed(failure), @now)
   } else if @board.is_behind(id) {
     match @board.take_part(id, @now) {
       :text => {}
       :opened(nested) => {
-        @watch_deadline(nested)
+        watch_deadline(edit @expiries, @board.slots, nested)
         @to_visit.push_back(nested)
       }
-      :repeats(outer) => return @fall_back(outer, :includes_itself(id))
+      :repeats(outer) => return @fall_back(outer, :includes_itself(id), @now)
     }
 
     @to_visit.push_front(id)
   } else {
-    @complete_outward(id)
+    @complete_outward(id, @now)
   }
 }
 
 // Completes a slot if it's ready, and then each one around it that was waiting only for that.
-fn Assembly.complete_outward(edit self, innermost: SlotId?) {
+fn Assembly.complete_outward(edit self, innermost: SlotId?, now: Duration) {
   var next = innermost
-  while next is some(id) and @board.complete(id, @now) { next = @board.slots[id].parent }
+  while next is some(id) and @board.complete(id, now) { next = @board.slots[id].parent }
 }
 
-fn Assembly.fall_back(edit self, outermost: SlotId, reason: Reason) {
+fn Assembly.fall_back(edit self, outermost: SlotId, reason: Reason, now: Duration) {
+  proved require if reason is :late {
+    Int(outermost) < @board.slots.size and now >= @board.slots[outermost].deadline
+  }
+
   var to_close: List<SlotId> = [outermost]
   while to_close.pop() is some(id) {
-    @board.fall_back(id, if id == outermost { reason } else { :abandoned }, @now)
+    invariant board.opens_none(old @board.slots, @board.slots)
+
+    @board.fall_back(id, if id == outermost { reason } else { :abandoned }, now)
     @maybe_unwanted.push(@board.slots[id].run)
     for piece in @board.slots[id].pieces {
       if piece is :slot(nested) and @board.is_open(nested) { to_close.push(nested) }
     }
   }
 
-  @complete_outward(@board.slots[outermost].parent)
+  @complete_outward(@board.slots[outermost].parent, now)
 }
 
 fn Assembly.is_running(self, run: RunId) -> Bool { @board.runs[run].state is :running }

@@ -126,6 +126,11 @@ pub type Board {
     }
   }
 
+  // A slot is called late only once its deadline has come.
+  claim every slot in @slots {
+    if slot.state is :fallback(at, :late) { at >= slot.deadline }
+  }
+
 // The requests of a slot and of all those around it, from the outermost.
 spec fn chain_to(slots: [Slot], innermost: SlotId?) -> [Request] {
   id = innermost else return []
@@ -141,6 +146,13 @@ pub spec fn only_adds_runs(before: [Run], after: [Run]) -> Bool {
     } else {
       run.state is :running and run.parts.is_empty()
     }
+  }
+}
+
+// There are the same slots with the same deadlines, and none that was settled is open again.
+pub spec fn opens_none(before: [Slot], after: [Slot]) -> Bool {
+  before.size == after.size and every at, slot in after {
+    slot.deadline == before[at].deadline and (slot.state is not :open or before[at].state is :open)
   }
 }
 
@@ -178,7 +190,7 @@ fn Board.add_slot(edit self, tag: Frozen<Tag>, parent: SlotId?, now: Duration) -
 pub fn Board.open(edit self, tag: Frozen<Tag>) -> SlotId {
   claim only_adds_runs(old @runs, @runs)
   claim Int(result) == old @slots.size and @slots == old @slots + [@slots[result]]
-  claim @slots[result].tag == tag
+  claim @slots[result].tag == tag and @slots[result].deadline == min(tag.time_limit, @deadline)
 
   @add_slot(tag, none, 0s)
 }
@@ -208,6 +220,15 @@ fn Board.find_in_chain(self, innermost: SlotId, request: Request) -> SlotId? {
 // Takes the next part into a slot, and opens a nested slot if that's a tag.
 pub fn Board.take_part(edit self, id: SlotId, now: Duration) -> Taken {
   require @is_open(id), @is_behind(id)
+  claim opens_none(old @slots, @slots[..old @slots.size])
+  claim if result is :opened(nested) {
+    Int(nested) == old @slots.size
+      and @slots.size == old @slots.size + 1
+      and (now >= @slots[id].deadline or @slots[nested].deadline > now)
+  } else {
+    @slots.size == old @slots.size
+  }
+
   claim only_adds_runs(old @runs, @runs)
 
   match @runs[@slots[id].run].parts[@slots[id].pieces.size] {
@@ -238,6 +259,7 @@ pub fn Board.complete(edit self, id: SlotId, now: Duration) -> Bool {
       })
 
   claim result == (@slots[id].state is :fragment(_))
+  claim opens_none(old @slots, @slots)
 
   run = @slots[id].run
   :succeeded(at) = @runs[run].state else return false
@@ -254,6 +276,8 @@ pub fn Board.complete(edit self, id: SlotId, now: Duration) -> Bool {
 
 pub fn Board.fall_back(edit self, id: SlotId, take reason: Reason, now: Duration) {
   require @is_open(id)
+  proved require if reason is :late { now >= @slots[id].deadline }
+  claim opens_none(old @slots, @slots) and not @is_open(id)
 
   @slots[id].state = :fallback(now, reason)
   @runs[@slots[id].run].waiting.swap_remove(id)

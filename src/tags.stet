@@ -10,9 +10,11 @@ pub type Name = Text where is_name(it)
 // Two slots share a command if their requests are equal, however their tags were spelled.
 pub data Request { command: Name, arguments: List<Text> = [] }
 
+pub type TimeLimit = Duration where it > 0s
+
 // `time_limit` is `forever` if the tag has none, and the slot then has all that its parent has
 // left.
-pub data Tag { request: Request, fallback: Name, time_limit: Duration = forever }
+pub data Tag { request: Request, fallback: Name, time_limit: TimeLimit = forever }
 
 pub table Mistake | message: Str {
   unclosed        | "the tag has no -->"
@@ -38,10 +40,9 @@ fn is_name(text: Str) -> Bool {
 
 fn parse_name(text: Str) -> Name { Name.of(copy text) else fail Mistake.bad_name }
 
-fn parse_time_limit(text: Str) -> Duration {
+fn parse_time_limit(text: Str) -> TimeLimit {
   limit = time.parse_duration(text) else fail Mistake.bad_time
-  if limit <= 0s { fail Mistake.bad_time }
-  limit
+  TimeLimit.of(limit) else fail Mistake.bad_time
 }
 
 // Parses what's between `<!--#fragment` and `-->`.
@@ -50,7 +51,7 @@ pub fn parse(inside: [u8]) -> Tag fails Mistake {
   text = inside.utf8() else fail Mistake.not_utf8
   words = shlex.split(text) else fail Mistake.open_quote
 
-  var time_limit: Duration? = none, fallback: Name? = none
+  var time_limit: TimeLimit? = none, fallback: Name? = none
   for at, word in words {
     match word.cut('=') {
       (_, none) => {
