@@ -1,6 +1,6 @@
 // Decides what happens to a page as time passes and its commands print and exit. It's told the time
 // and the news, and is asked what to start, stop and write, so it uses no ports.
-import ./board { Board, Failure, Piece, Reason, RunId, Slot, SlotId }
+import ./board { Board, Failure, Piece, Reason, Run, RunId, Slot, SlotId }
 import ./scanner { Part, Scanner, source }
 import ./tags { Name }
 
@@ -47,6 +47,20 @@ pub type Assembly {
   // That's because each open slot has an expiry, and the soonest is on top.
   claim are_watched(@board.slots, @expiries.items())
 
+  // No printed part is forgotten by a slot that wants it.
+  claim every id: SlotId, slot in @board.slots {
+    if has_parts_to_take(slot, @board.runs) { @to_visit.items().has(id) }
+  }
+
+  // Nor is a command that has lost its last slot.
+  claim every id: RunId, run in @board.runs {
+    if run.state is :running and run.waiting.is_empty() { @maybe_unwanted.has(id) }
+  }
+
+  claim every run in @to_interrupt {
+    Int(run) < @board.runs.size and @board.runs[run].state is :failed(_)
+  }
+
   // A command that succeeded has parts for exactly the bytes that it printed.
   claim every id: RunId, run in @board.runs {
     if run.state is :succeeded(_) { source(run.parts) == printed_by(@printed, id) }
@@ -74,6 +88,10 @@ spec fn are_watched(slots: [Slot], expiries: [Expiry]) -> Bool {
         any expiry in expiries { Int(expiry.slot) == at }
       }
     }
+}
+
+spec fn has_parts_to_take(slot: Slot, runs: [Run]) -> Bool {
+  slot.state is :open and runs.get(Int(slot.run)) is some(run) and slot.pieces.size < run.parts.size
 }
 
 spec data Output { bytes: List<u8> }
@@ -186,15 +204,15 @@ pub fn Assembly.record_output(edit self, run: RunId, chunk: [u8]) {
     proof_only(@printed.with_entry(run, Output { bytes: printed_by(@printed, run) + chunk }))
   if parts.is_empty() { return }
   @board.add_output(run, parts)
-  @visit_soon(run)
+  visit_soon(edit @to_visit, @board.runs[run].waiting)
 }
 
 // Follows up on a run that has just failed because of what it printed.
 fn Assembly.interrupt(edit self, run: RunId) {
-  require not @is_running(run)
+  require @board.runs[run].state is :failed(_)
 
   @scanners.swap_remove(run)
-  @visit_soon(run)
+  visit_soon(edit @to_visit, @board.runs[run].waiting)
   @to_interrupt.push(run)
 }
 
@@ -203,25 +221,28 @@ pub fn Assembly.record_success(edit self, run: RunId) {
   if take @scanners.swap_remove(run) is some(output) {
     last_parts = output.finish() catch bad {
       @board.give_up(run, :bad_tag(bad))
-      return @visit_soon(run)
+      return visit_soon(edit @to_visit, @board.runs[run].waiting)
     }
 
     @board.add_output(run, last_parts)
   }
 
   @board.succeed(run, @now)
-  @visit_soon(run)
+  visit_soon(edit @to_visit, @board.runs[run].waiting)
 }
 
 pub fn Assembly.record_failure(edit self, run: RunId, failure: Failure) {
   if not @is_running(run) { return }
   @scanners.swap_remove(run)
   @board.give_up(run, failure)
-  @visit_soon(run)
+  visit_soon(edit @to_visit, @board.runs[run].waiting)
 }
 
-fn Assembly.visit_soon(edit self, run: RunId) {
-  for id in @board.runs[run].waiting { @to_visit.push_front(id) }
+fn visit_soon(edit to_visit: Deque<SlotId>, waiting: Set<SlotId>) {
+  claim every id in old to_visit.items() { to_visit.items().has(id) }
+  claim every id in waiting { to_visit.items().has(id) }
+
+  for id in waiting { to_visit.push_front(id) }
 }
 
 // Passes the news on to the slots, which may open more slots or be settled. A few fragments that
@@ -229,13 +250,17 @@ fn Assembly.visit_soon(edit self, run: RunId) {
 // the deadlines can still be kept.
 pub fn Assembly.catch_up(edit self, max_steps: Int) {
   for _ in 0..max_steps {
-    id = @to_visit.pop_front() else return
-    if @board.is_open(id) { @visit(id) }
+    if @to_visit.is_empty() { return }
+    @visit_first()
   }
 }
 
-fn Assembly.visit(edit self, id: SlotId) {
-  if @board.runs[@board.slots[id].run].state is :failed(failure) {
+// Takes one step for the slot at the front, which stays there until it has nothing left to do.
+fn Assembly.visit_first(edit self) {
+  id = @to_visit[0]
+  if not @board.is_open(id) {
+    @to_visit.pop_front()
+  } else if @board.runs[@board.slots[id].run].state is :failed(failure) {
     @fall_back(id, :failed(failure), @now)
   } else if @board.is_behind(id) {
     match @board.take_part(id, @now) {
@@ -244,11 +269,10 @@ fn Assembly.visit(edit self, id: SlotId) {
         watch_deadline(edit @expiries, @board.slots, nested)
         @to_visit.push_back(nested)
       }
-      :repeats(outer) => return @fall_back(outer, :includes_itself(id), @now)
+      :repeats(outer) => @fall_back(outer, :includes_itself(id), @now)
     }
-
-    @to_visit.push_front(id)
   } else {
+    @to_visit.pop_front()
     @complete_outward(id, @now)
   }
 }
@@ -296,12 +320,36 @@ pub fn Assembly.next_to_start(edit self) -> RunId? {
 
 // Returns each run that was started and is no longer wanted, once.
 pub fn Assembly.next_to_stop(edit self) -> RunId? {
+  // A run that's returned has failed, or is marked as stopped, which means that no slot wants it.
+  claim if result is some(run) { @board.runs[run].state is :failed(_) | :stopped }
+
+  // No run is given up while any slot has yet to take in a part, which may be a tag for that run.
+  claim every id: RunId, run in @board.runs {
+    if run.state is :stopped and old @board.runs[id].state is :running {
+      every slot in @board.slots { not has_parts_to_take(slot, @board.runs) }
+    }
+  }
+
+  // Once the slots have caught up and this has no more, every command that's left has a slot.
+  claim if result is none and @to_visit.is_empty() {
+    every id: RunId, run in @board.runs {
+      if run.state is :running {
+        any slot in @board.slots { slot.run == id and slot.state is :open }
+      }
+    }
+  }
+
   if @to_interrupt.pop() is some(run) { return run }
 
   // A tag that has been printed, and has no slot yet, may want one of these runs.
   if not @to_visit.is_empty() { return none }
 
   while @maybe_unwanted.pop() is some(run) {
+    invariant @to_visit.is_empty()
+    invariant every id: RunId, other in @board.runs {
+      if other.state is :running and other.waiting.is_empty() { @maybe_unwanted.has(id) }
+    }
+
     if @board.stop_if_unwanted(run) and @starts.has(run) {
       @scanners.swap_remove(run)
       return run

@@ -260,6 +260,10 @@ pub fn Board.complete(edit self, id: SlotId, now: Duration) -> Bool {
 
   claim result == (@slots[id].state is :fragment(_))
   claim opens_none(old @slots, @slots)
+  claim only_adds_runs(old @runs, @runs) and @runs.size == old @runs.size
+  claim every at, run in @runs {
+    if run.state is :running { identical(run.waiting, (old @runs)[at].waiting) }
+  }
 
   run = @slots[id].run
   :succeeded(at) = @runs[run].state else return false
