@@ -288,9 +288,23 @@ fn Assembly.fall_back(edit self, outermost: SlotId, reason: Reason, now: Duratio
     Int(outermost) < @board.slots.size and now >= @board.slots[outermost].deadline
   }
 
+  proved require Int(outermost) < @board.slots.size
+    and board.is_true_of(@board.slots[outermost], reason, @board.slots, @board.runs)
+
   var to_close: List<SlotId> = [outermost]
   while to_close.pop() is some(id) {
     invariant board.opens_none(old @board.slots, @board.slots)
+    invariant every next in to_close {
+      Int(next) < @board.slots.size
+        and board.is_true_of(
+          @board.slots[next],
+          if next == outermost { reason } else { :abandoned },
+          @board.slots,
+          @board.runs,
+        )
+    }
+
+    invariant every next in to_close { next >= outermost }
 
     @board.fall_back(id, if id == outermost { reason } else { :abandoned }, now)
     @maybe_unwanted.push(@board.slots[id].run)

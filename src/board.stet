@@ -131,6 +131,31 @@ pub type Board {
     if slot.state is :fallback(at, :late) { at >= slot.deadline }
   }
 
+  // Any other fallback has a true reason too, so a fragment is never thrown away without one.
+  claim every slot in @slots {
+    if slot.state is :fallback(_, reason) { is_true_of(slot, reason, @slots, @runs) }
+  }
+
+pub spec fn is_true_of(slot: Slot, reason: Reason, slots: [Slot], runs: [Run]) -> Bool {
+  match reason {
+    :late => true  // This depends on the time, so it has a claim of its own.
+    :failed(failure) =>
+      runs.get(Int(slot.run)) is some(run) and run.state is :failed(actual) and actual == failure
+    :includes_itself(through) => asks_again(slots, runs, through, slot.tag.request)
+    :abandoned => slot.parent is some(parent)
+      and slots.get(Int(parent)) is some(outer)
+      and outer.state is :fallback(_, _)
+  }
+}
+
+// A slot is this request's or is inside one that is, and its command has printed a tag for it.
+pub spec fn asks_again(slots: [Slot], runs: [Run], id: SlotId, request: Request) -> Bool {
+  slots.get(Int(id)) is some(slot)
+    and runs.get(Int(slot.run)) is some(run)
+    and chain_to(slots, id).has(request)
+    and any part in run.parts { part is :tag(tag, _) and tag.request == request }
+}
+
 // The requests of a slot and of all those around it, from the outermost.
 spec fn chain_to(slots: [Slot], innermost: SlotId?) -> [Request] {
   id = innermost else return []
@@ -220,6 +245,10 @@ fn Board.find_in_chain(self, innermost: SlotId, request: Request) -> SlotId? {
 // Takes the next part into a slot, and opens a nested slot if that's a tag.
 pub fn Board.take_part(edit self, id: SlotId, now: Duration) -> Taken {
   require @is_open(id), @is_behind(id)
+  claim if result is :repeats(outer) {
+    Int(outer) < @slots.size and asks_again(@slots, @runs, id, @slots[outer].tag.request)
+  }
+
   claim opens_none(old @slots, @slots[..old @slots.size])
   claim if result is :opened(nested) {
     Int(nested) == old @slots.size
@@ -281,6 +310,7 @@ pub fn Board.complete(edit self, id: SlotId, now: Duration) -> Bool {
 pub fn Board.fall_back(edit self, id: SlotId, take reason: Reason, now: Duration) {
   require @is_open(id)
   proved require if reason is :late { now >= @slots[id].deadline }
+  proved require is_true_of(@slots[id], reason, @slots, @runs)
   claim opens_none(old @slots, @slots) and not @is_open(id)
 
   @slots[id].state = :fallback(now, reason)
