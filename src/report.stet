@@ -110,22 +110,109 @@ fn shown_inside(slot: Slot) -> List<SlotId> {
   slot.pieces.filter_map(piece => if piece is :slot(nested) { nested } else { none })
 }
 
+// Another slot is blamed only through one that's shown inside this one, and only if it was settled
+// after this one was asked for and after its command had exited.
+spec fn is_fair_blame(board: Board, culprits: [SlotId], at: Int, culprit: SlotId) -> Bool {
+  slot = board.slots.get(at) else return false
+  if Int(culprit) == at { return true }
+  blamed = board.slots.get(Int(culprit)) else return false
+  :succeeded(exited) = board.runs[slot.run].state else return false
+  (:fragment(settled) | :fallback(settled, _)) = blamed.state else return false
+  slot.state is :fragment(_)
+    and settled > exited
+    and settled > slot.asked
+    and any piece in slot.pieces {
+      piece is :slot(nested) and Int(nested) > at and culprits.get(Int(nested)) == culprit
+    }
+}
+
+// Whatever the slots inside a fragment were waiting for was settled no later than what's blamed.
+spec fn overlooks_none(board: Board, culprits: [SlotId], at: Int) -> Bool {
+  slot = board.slots.get(at) else return false
+  culprit = culprits.get(at) else return false
+  if slot.state is not :fragment(_) { return true }
+  :succeeded(exited) = board.runs[slot.run].state else return false
+  blamed_until = if Int(culprit) == at {
+    some(max(exited, slot.asked))
+  } else {
+    waited_until(board, culprit)
+  }
+
+  latest = blamed_until else return false
+  every piece in slot.pieces {
+    if piece is :slot(nested)
+        and culprits.get(Int(nested)) is some(inner)
+        and waited_until(board, inner) is some(time) {
+      time <= latest
+    }
+  }
+}
+
+// When a slot was settled, or none if its fragment's command had finished before it asked.
+spec fn waited_until(board: Board, id: SlotId) -> Duration? {
+  slot = try board.slots.get(Int(id))
+  match slot.state {
+    :open => none
+    :fallback(at, _) => at
+    :fragment(at) => if board.runs[slot.run].state is :succeeded(exited) and exited <= slot.asked {
+      none
+    } else {
+      at
+    }
+  }
+}
+
 // Returns for each slot the innermost one that it was waiting for at the end, which may be itself.
 fn find_culprits(board: Board) -> List<SlotId> {
+  claim result.size == board.slots.size
+  claim every at, culprit in result { is_fair_blame(board, result, at, culprit) }
+  claim every at in 0..result.size { overlooks_none(board, result, at) }
+
   var culprits = List.filled_by(board.slots.size, at => SlotId.at(board.slots, at))
 
   // A nested slot has a higher id than its parent, so its own culprit is known by then.
   for at, slot in reverse board.slots {
+    invariant culprits.size == board.slots.size
+    invariant every i in 0..at { Int(culprits[i]) == i }
+    invariant every i, culprit in culprits { i <= Int(culprit) < board.slots.size }
+    invariant every i in at..culprits.size { is_fair_blame(board, culprits, i, culprits[i]) }
+    invariant every i in at..culprits.size { overlooks_none(board, culprits, i) }
+
     :succeeded(exited) = board.runs[slot.run].state else continue
-    waited_for =
-      shown_inside(slot).map(id => culprits[Int(id)]).filter(id => had_to_wait(board, id))
-    last = waited_for.max_by(id => settled_at(board.slots[id])) else continue
+    last = last_waited_for(board, culprits, slot) else continue
 
     // A shared command may have exited long before this slot asked for it.
     if settled_at(board.slots[last]) > max(exited, slot.asked) { culprits[at] = last }
+    prove every i in at + 1..culprits.size { overlooks_none(board, culprits, i) }
+    prove every piece in slot.pieces {
+      if piece is :slot(nested) { Int(nested) > at }
+    }
+
+    prove overlooks_none(board, culprits, at)
   }
 
   culprits
+}
+
+// Of the culprits of the slots that are shown inside one, returns the last that had to wait.
+fn last_waited_for(board: Board, culprits: [SlotId], slot: Slot) -> SlotId? {
+  claim if result is some(last) {
+    slot.state is :fragment(_)
+      and waited_until(board, last) is not none
+      and any piece in slot.pieces { piece is :slot(nested) and culprits.get(Int(nested)) == last }
+  }
+
+  claim every piece in slot.pieces {
+    if slot.state is :fragment(_)
+        and piece is :slot(nested)
+        and culprits.get(Int(nested)) is some(inner)
+        and waited_until(board, inner) is some(time) {
+      result is some(last) and waited_until(board, last) is some(latest) and time <= latest
+    }
+  }
+
+  waited_for = shown_inside(slot).map(id => culprits[Int(id)]).filter(id => had_to_wait(board, id))
+  waited_for.max_by(id => settled_at(board.slots[id]))
 }
 
 // A slot doesn't wait if a command that it shares has succeeded before it asks.
