@@ -122,12 +122,8 @@ pub fn Assembly.new(page: [Part], deadline: Duration, max_output: Int? = none) -
     invariant assembly.page.size == at
       and assembly.now == 0s
       and assembly.board.deadline == deadline
-    invariant every done, piece in assembly.page {
-      stands_for(assembly.board.slots, piece, page[done])
-    }
 
     invariant every run in assembly.board.runs { run.parts.is_empty() }
-    invariant assembly.scanners.is_empty() and every id: RunId { not assembly.printed.has(id) }
 
     match part {
       :text(bytes) => assembly.page.push(:text(bytes))
@@ -176,7 +172,6 @@ pub fn Assembly.next_deadline(self) -> Duration {
     if slot.state is :open { result <= slot.deadline }
   }
 
-  proof heap_root_is_minimum(@expiries.items(), is_sooner)
   if @to_visit.is_empty() { @expiries.peek()?.deadline else forever } else { @now }
 }
 

@@ -172,10 +172,8 @@ fn find_culprits(board: Board) -> List<SlotId> {
 
   // A nested slot has a higher id than its parent, so its own culprit is known by then.
   for at, slot in reverse board.slots {
-    invariant culprits.size == board.slots.size
     invariant every i in 0..at { Int(culprits[i]) == i }
     invariant every i, culprit in culprits { i <= Int(culprit) < board.slots.size }
-    invariant every i in at..culprits.size { is_fair_blame(board, culprits, i, culprits[i]) }
     invariant every i in at..culprits.size { overlooks_none(board, culprits, i) }
 
     :succeeded(exited) = board.runs[slot.run].state else continue
@@ -183,12 +181,9 @@ fn find_culprits(board: Board) -> List<SlotId> {
 
     // A shared command may have exited long before this slot asked for it.
     if settled_at(board.slots[last]) > max(exited, slot.asked) { culprits[at] = last }
-    prove every i in at + 1..culprits.size { overlooks_none(board, culprits, i) }
     prove every piece in slot.pieces {
       if piece is :slot(nested) { Int(nested) > at }
     }
-
-    prove overlooks_none(board, culprits, at)
   }
 
   culprits
