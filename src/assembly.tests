@@ -128,6 +128,15 @@ test "fragments that multiply without end hold up neither the deadline nor their
   expect played.written[0] == (3, "<C>") and played.written[1].0 == 5
 }
 
+test "nor do they hold up a neighbor whose news came just before theirs, or just after" {
+  var scripts = List.filled_by(60, n => ("a {n}", prints("[a {n + 1}][a {n + 1}]", 1)))
+  scripts.append([("a 60", prints("", 1)), ("b", prints("B", 1))])
+  all_levels = List.filled_by(61, n => "[a {n}]").join("")
+  page = each("[b]{all_levels}", "{all_levels}[b]")
+  slots = play(page, scripts, deadline: 5).assembly.board.slots
+  expect slots.first_where(slot => slot.tag.request.command == "b")?.state == :fragment(1ms)
+}
+
 test "a fragment that includes itself is refused at once, and its command is stopped" {
   played = play("[a]!", [("a", Script { prints: [(10, "<[within=5ms a]>")], exits_at: 500 })])
   expect played.written == [(10, "(a)"), (10, "!")]

@@ -2,6 +2,7 @@
 import exec { Script, ScriptStep }
 import sim
 import tasks
+import unix { SignalKind }
 import server/scenarios { CommandResult, read_file, run_command, start_command }
 import ./model { Draw }
 import ./playback { with_tags }
@@ -163,6 +164,13 @@ test "the report has the times at which things really happened" {
   })
 }
 
+test "an exit is timed from when it's seen, and not from the loop's last round" {
+  with_page("[weather]", () => {
+    fragment("weather", [:sleep(100ms)])
+    expect run_command("site").stderr.contains("  its command\n")
+  })
+}
+
 test "the report never overwrites an input, and the exit code says if it was lost" {
   with_page("text", () => {
     input = each("page.html", "fragments/weather", "fallbacks/scores")
@@ -197,9 +205,24 @@ test "a signal stops the commands, and nothing more is written" {
     fragment("weather", [:stdout("sun"), :sleep(1h)])
     process = start_command("site")
     _ = tasks.sleep(100ms)
-    process.signal(:term)
-    expect process.wait_for_exit(100ms) == 143
+    (signal, exit_code) = each((SignalKind.term, 143), (SignalKind.int, 130), (SignalKind.hup, 129))
+    process.signal(signal)
+    expect process.wait_for_exit(100ms) == exit_code
     expect process.stdout() == "top " and Exec.signals.has(:term)
+  })
+}
+
+test "a command that ignores SIGTERM is killed 250 ms later, and the page doesn't wait for that" {
+  sim.set_max_delay(0ms)
+  with_page("[within=100ms weather]", () => {
+    Exec.register("./fragments/weather", Script { steps: [:sleep(1h)], ignores_signals: true })
+    process = start_command("site")
+    _ = tasks.sleep(101ms)
+    expect process.stdout() == "no weather" and Exec.signals.has(:term)
+    expect process.wait_for_exit(248ms) is none and not Exec.signals.has(:kill)
+    _ = tasks.sleep(3ms)  // The kill comes in the millisecond after the 250 are over.
+    expect Exec.signals.has(:kill)
+    expect process.wait_for_exit(10ms) == 0
   })
 }
 

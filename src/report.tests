@@ -70,6 +70,14 @@ test "a refusal names its ring, and a failure its cause" {
 test "a slow reader is told apart from a slow command" {
   played = play("[a]", [("a", prints("A", 20))])
   expect text(played.assembly, [520ms]).contains("its command; then 500 ms of writing\n")
+  expect text(played.assembly, [30ms]).contains("its command; then 10 ms of writing\n")
+  expect text(played.assembly, [29ms]).contains("its command\n")
+}
+
+test "a command that was in time isn't blamed for the slots that couldn't be opened" {
+  played = play("[a]", [("a", prints("[b]".repeat(20), 1)), ("b", prints("", 1))], 10, steps: 1)
+  expect played.written == [(10, "(a)")]
+  expect text(played.assembly, [10ms]).contains("more nested slots than could be opened in time\n")
 }
 
 test "a request can't put control characters in the report" {

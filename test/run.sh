@@ -61,6 +61,27 @@ fragment straggles '(sleep 0.01; printf " and the rest") & printf half'
 page '{{straggles}}'
 expect_page 'half and the rest'
 
+echo "But not one that takes seconds."
+fragment dawdles '(sleep 4; printf " and the rest") & printf half'
+page '{{dawdles}}'
+expect_page '(dawdles)'
+
+echo "A command has the assembler's environment and standard error, but not its input."
+fragment looks 'cat; printf "$EDITION"; echo grumble >&2'
+page '{{looks}}'
+echo typed | { export EDITION=late; expect_page late; }
+grep -q grumble err || fail "its standard error was lost"
+
+echo "A fallback is written as it is, and can't be a link that leaves the folder."
+page '{{fallback=tagged fails}}'
+cp site/page.html site/fallbacks/tagged
+expect_page "$(cat site/page.html)"
+echo private > outside
+ln -sf ../../outside site/fallbacks/tagged
+code=0
+"$PROGRAM" site > out 2> err || code=$?
+[ "$code" = 1 ] && [ ! -s out ] || fail "exit code $code, and '$(cat out)'"
+
 echo "A late command gets SIGTERM, and is killed with all that it started if it ignores that."
 fragment polite 'trap "touch cleaned; exit 0" TERM; printf half; sleep 60 & wait'
 fragment stubborn 'trap "" TERM; echo $$ > stubborn; setsid sleep 60 & echo $! > escaped; wait'
