@@ -23,6 +23,8 @@ pub type Assembly {
   pub readonly starts: Map<RunId, Duration> = Map(),
   max_output: Int?,
   now: Duration = 0s,
+  // The latest time that `advance` was given. `now` only gets it once the late slots are settled.
+  time_given: ProofOnly<Duration> = proof_only(0s),
   // A slot that's settled early stays here until it comes to the top.
   expiries: Heap<Expiry> = Heap(),
   // The output of each running command that isn't in a part yet.
@@ -46,6 +48,11 @@ pub type Assembly {
 
   // That's because each open slot has an expiry, and the soonest is on top.
   claim are_watched(@board.slots, @expiries.items())
+
+  // No slot is called late until the clock has reached its deadline.
+  claim every slot in @board.slots {
+    if slot.state is :fallback(_, :late) { slot.deadline <= @time_given }
+  }
 
   // No printed part is forgotten by a slot that wants it.
   claim every id: SlotId, slot in @board.slots {
@@ -74,7 +81,7 @@ pub type Assembly {
     if @printed.has(id) or @scanners.has(id) { Int(id) < @board.runs.size }
   }
   claim every method except [record_output] { identical(@printed, old @printed) }
-  claim every method except [advance] { @now == old @now }
+  claim every method except [advance] { @now == old @now and @time_given == old @time_given }
   claim every method { @page == old @page }
   claim every method except [next_portion] { @portions_taken == old @portions_taken }
 
@@ -114,6 +121,7 @@ spec fn stands_for(slots: [Slot], piece: Piece, part: Part) -> Bool {
 // A command fails if it prints more than `max_output` bytes.
 pub fn Assembly.new(page: [Part], deadline: Duration, max_output: Int? = none) -> Assembly {
   require deadline > 0s
+  claim result.board.deadline == deadline and result.now == 0s and result.time_given == 0s
   claim result.page.size == page.size and result.portions_taken == 0
   claim every at, piece in result.page { stands_for(result.board.slots, piece, page[at]) }
 
@@ -149,8 +157,9 @@ fn watch_deadline(edit expiries: Heap<Expiry>, slots: [Slot], id: SlotId) {
 // news.
 pub fn Assembly.advance(edit self, now: Duration) {
   require now >= @now
-  claim @now == now
+  claim @now == now and @time_given == max(now, old @time_given)
 
+  @time_given = proof_only(max(now, @time_given))
   while @expiries.peek() is some(next) {
     if not @board.is_open(next.slot) {
       @expiries.pop(is_sooner)
@@ -280,7 +289,7 @@ fn Assembly.complete_outward(edit self, innermost: SlotId?, now: Duration) {
 
 fn Assembly.fall_back(edit self, outermost: SlotId, reason: Reason, now: Duration) {
   proved require if reason is :late {
-    Int(outermost) < @board.slots.size and now >= @board.slots[outermost].deadline
+    Int(outermost) < @board.slots.size and @board.slots[outermost].deadline <= now <= @time_given
   }
 
   proved require Int(outermost) < @board.slots.size

@@ -288,6 +288,12 @@ pub fn Board.complete(edit self, id: SlotId, now: Duration) -> Bool {
       })
 
   claim result == (@slots[id].state is :fragment(_))
+
+  // The rest say what it leaves alone.
+  claim every at, slot in @slots {
+    if slot.state is :fallback(_, _) { slot.state == (old @slots)[at].state }
+  }
+
   claim opens_none(old @slots, @slots)
   claim only_adds_runs(old @runs, @runs) and @runs.size == old @runs.size
   claim every at, run in @runs {
