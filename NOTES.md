@@ -18,7 +18,8 @@
 - A command that ends exactly at a slot's deadline is late. What counts is when the assembler sees it end.
 - A nested slot that runs out of its parent's time falls back first, so the parent is still shown.
 - A result or a failure is shared with later identical requests, and nothing is retried. But a command that was stopped, because no slot had time for it, is started again for a later request.
-- A chain is followed only through open slots. So if a ring passes through a fragment that's already late, failed or refused, it ends at that fallback, and the fragments around it are shown.
+- A chain is followed only through open slots. So if a ring passes through a fragment that's already late, failed or refused, it ends at that fallback, and the fragments around it are shown. If a ring closes at the very moment that a fragment in it is refused or fails, either may count as first.
+- A command that has lost its last slot isn't stopped until every tag that has been read has its slot, since one of those may want it.
 - A command runs in the page's folder, with no input, and with the assembler's environment and standard error.
 - A command that's no longer wanted gets SIGTERM, and 250 ms later SIGKILL, along with all that it started. SIGINT, SIGTERM and SIGHUP stop every command that way, and there's then no report.
 - A command fails if a process that it started is still running 250 ms after it exits, since its output may be incomplete. That process is killed.

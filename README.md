@@ -47,25 +47,64 @@ These are some of the demo's rows. Times are in milliseconds, and nested slots a
     "</main>"           text                                    0      801  headlines, above
 
 ## What's proved
-The record of slots and runs in src/board.stet is proved to keep these rules:
+The proofs take the time, and what the commands print, as the event loop reports them. They say
+nothing of a run that panics or runs out of memory.
+
+**A whole fragment or its fallback, never a mixture.** Each step of the way is proved:
+- Splitting output or the page into text and tags loses, repeats and moves no byte, wherever the
+  chunks end. No piece of text has a tag's opener in it, and each tag is what the tag parser makes
+  of its own bytes. A command that succeeded has parts for exactly the chunks that were reported.
 - A slot is settled with a fragment only if its command succeeded before the slot's deadline. It
-  then has every recorded part of the output, in order, and each slot inside it is settled. A slot
-  that meets those conditions is never turned down when it's checked.
+  then has every part, in order, and each slot inside it is settled. A slot that meets those
+  conditions is never turned down when it's checked.
+- The page's portions are handed out once each, in order, and one that's next and settled is never
+  withheld. In a portion, each slot is all of its fragment or just its own fallback, at every depth.
+- The writer, if it succeeds, has printed exactly that portion. A fallback is what was first read
+  for its name, or nothing if that failed. No other code prints to standard output meanwhile.
+
+**Deadlines.**
 - A slot's deadline is its own limit or its parent's deadline, whichever comes first, and is never
   after the page's.
-- No slot is ever inside another with the same request, and the search for such a repeat finds one
-  only if it's there.
-- Apart from runs that were stopped, a request has one run. A run is never marked as stopped while
-  a slot is waiting for it, and always is if it's checked while it's running and none is.
+- No slot is called late before its deadline, and none is still open once the loop has reported
+  that time. The loop is never told that it may sleep past an open slot's deadline.
 
-It's also proved that a name which passes the check on names can't be a path. And given the times
-at which the portions were ready, the one above that's picked for blame was really ready later, and
-was the last of those above.
+**Fallbacks and rings.**
+- A slot falls back only if it's late, its command failed, the slot around it fell back, or its
+  request was printed again by its own command or by one inside a slot with that request.
+- No slot is ever inside another with the same request.
+
+**Shared commands.**
+- Apart from runs that were stopped, a request has one run.
+- The loop is told to stop a command only if it has failed or no slot is waiting for it. None is
+  given up as unwanted while an open slot has yet to take in a tag that has been read.
+- Once the slots have caught up and there's nothing more to stop, every run that's still marked as
+  running has a slot waiting for it.
+
+**Blame,** given the times that were recorded.
+- The portion above that's picked was really ready later, and was the last of those above.
+- A nested slot is picked only if it's shown inside the fragment, and was settled after the fragment
+  was asked for and its command had exited. Whatever the slots directly inside it had to wait for
+  was settled no later than the one that's picked, or if none is, than the later of those two times.
+
+A name that passes the check on names can't be a path.
+
+## What's checked as it runs
+Time never goes backward, only an open slot is settled, only a running command's output is recorded,
+and no open slot is written. A slip there would stop the program with a panic.
 
 ## What's only tested
-- Acting on that record at the right moment: expiring slots, giving a ring's fragment its fallback,
-  choosing what to start and stop, and putting the page together in order. src/model.tests compares
-  all but rings with an independent model on random pages, and tries random rings apart.
-- Reading tags, and the rest of the report.
-- Processes, signals and output. src/main.tests simulates them, with faults. test/run.sh uses real
-  ones, and checks that none is left behind. test/large.sh tries large pages.
+- That a fragment which was in time is shown, and at once; that a failure or a ring brings its
+  fallback at once; and which fragment of a ring is refused. src/model.tests compares random pages
+  with an independent model. src/rings.tests has a second one for pages with rings, which allows
+  either order only when two refusals tie.
+- The event loop, which joins the proved steps: it reads the clock, starts and stops processes,
+  reports their output and passes portions to the writer. src/main.tests compares the real main
+  with the first model on a simulated machine, on pages with no rings and no ties, and runs it
+  under faults.
+- What a tag means, which tags are mistakes, and that one is found when it's split between chunks.
+- The report's times and words. src/report.tests checks each row against the first model.
+- Real processes and signals. test/run.sh checks that no process is left behind, and
+  test/large.sh tries large pages.
+
+Nothing checks that the loop still gets its turn while millions of slots are being opened, or while
+a huge portion is being written to a file.
