@@ -1,6 +1,5 @@
 // Compares the Assembly with a model that has no events or queues. A command here only includes
 // later ones, so the model can work out each command's slots and runs in turn, from the top down.
-import arrays
 import random
 import ./playback { Script, play }
 
@@ -129,13 +128,18 @@ pub fn Draw.busy(seed: u32) -> Draw {
   var rng = random.new(seed)
   Draw {
     page: busy_asks(edit rng),
-    behaviors: arrays.map([0; 4], _ => Behavior {
-      asks: busy_asks(edit rng),
-      last_delay: rng.below(5),
-      choice: rng.below(12),
-    }),
+    behaviors: [
+      busy_behavior(edit rng),
+      busy_behavior(edit rng),
+      busy_behavior(edit rng),
+      busy_behavior(edit rng),
+    ],
     deadline: 4 + rng.below(9),
   }
+}
+
+fn busy_behavior(edit rng: random.Rng) -> Behavior {
+  Behavior { asks: busy_asks(edit rng), last_delay: rng.below(5), choice: rng.below(12) }
 }
 
 fn busy_asks(edit rng: random.Rng) -> Asks {
