@@ -22,6 +22,13 @@ seq 1000 | sed 's/^/number /' | page
 assemble --deadline 90s
 seq 1000 | cmp - out
 
+echo "A late slot gets its fallback, though the other commands want every file descriptor."
+fragment hangs 'exec sleep 60'
+printf . > site/fallbacks/hangs
+{ echo 'within=500ms hangs 0'; seq -f 'hangs %g' 99; } | page
+(ulimit -n 256; assemble --deadline 1s) || fail "exit code $?"
+[ "$(cat out)" = "$(printf '.%.0s' $(seq 100))" ] || fail "a slot is empty: $(cat out)"
+
 echo "A hundred thousand slots share one command."
 seq 100000 | sed 's/.*/number 7/' | page
 assemble --deadline 90s
