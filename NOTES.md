@@ -23,9 +23,10 @@
 - A command runs in the page's folder, with no input, and with the assembler's environment and standard error.
 - A command that's no longer wanted gets SIGTERM, and 250 ms later SIGKILL, along with all that it started. SIGINT, SIGTERM and SIGHUP stop every command that way, and there's then no report.
 - A command fails if a process that it started is still running 250 ms after it exits, since its output may be incomplete. That process is killed.
-- A command that can't start, as when the system is out of processes or file descriptors, fails.
+- Commands start in the order they're asked for. Only so many run at once that file descriptors are left for reading fallbacks, which is 240 under a hard limit of 1,024, and the rest wait. That allows for about 20 inherited descriptors.
+- A command that can't start, as when the system is out of processes, fails.
 - A tag ends at the first `-->`, even in quotes. A bad tag in a command's output fails that command. One in the page stops the program before anything is run or written.
 - A name has only ASCII letters, digits, `_`, `-` and `.`, and doesn't begin with `-` or `.`.
 - A fallback is written as it is, and tags in it aren't filled. Neither it nor the page can be a link that leaves the folder, though a command can.
-- Only the deadline limits the number of slots and commands. Fragments that multiply into millions of slots can take gigabytes, and seconds past the deadline to write and report.
+- Only the deadline limits the total number of slots and commands. Fragments that multiply into millions of slots can take gigabytes, and seconds past the deadline to write and report.
 - The report has no rows for blank text, or for the slots inside one that fell back. It names writing as a holdup from 10 ms. It can't be saved over the page, or in fragments/ or fallbacks/.

@@ -103,7 +103,8 @@ and no open slot is written. A slip there would stop the program with a panic.
   under faults.
 - What a tag means, which tags are mistakes, and that one is found when it's split between chunks.
 - The report's times and words. src/report.tests checks each row against the first model.
-- Real processes and signals. test/run.sh checks that no process is left behind, and
+- Real processes and signals. test/run.sh checks that no process is left behind,
+  test/descriptors.sh that fallbacks can be read however many commands there are, and
   test/large.sh tries large pages.
 
 Nothing checks that the loop still gets its turn while millions of slots are being opened, or while

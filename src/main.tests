@@ -79,6 +79,28 @@ test "many slow, silent commands all start at once, and all stop at their deadli
   })
 }
 
+test "commands wait their turn if there are too few file descriptors, and none is lost" {
+  sim.set_max_delay(0ms)
+  with_page(List.filled_by(25, n => "[weather {n}]").join(""), () => {
+    Process.resource_limit.answer_next(:ok(104, 104))  // This leaves room for ten.
+    fragment("weather", [:sleep(100ms), :stdout(".")])
+    process = start_command("site")
+    _ = tasks.sleep(99ms)
+    expect Exec.calls.size == 10
+    _ = tasks.sleep(2ms)
+    expect Exec.calls.size == 20
+    expect process.wait_for_exit(200ms) == 0 and process.stdout() == ".".repeat(25)
+  })
+}
+
+test "the page comes out even if the limit on file descriptors can't be read" {
+  with_page("[weather]", () => {
+    Process.resource_limit.answer_next(:failed(:other))
+    fragment("weather", [:stdout("sunny")])
+    expect run_command("site").stdout == "sunny"
+  })
+}
+
 // Each of these tags takes the Assembly a step, so they need several rounds with no news between.
 test "a fragment with very many slots is written as soon as it's complete" {
   sim.set_max_delay(0ms)
