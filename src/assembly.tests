@@ -153,6 +153,12 @@ test "each fragment in a ring is refused, though their commands are shared" {
   expect play("[a]", ring).written == [(60, "(a)")]
 }
 
+test "forty stories in a ring are refused, though each includes the next two" {
+  ring = List.filled_by(40, n => ("s {n}", prints("[s {(n + 1) % 40}][s {(n + 2) % 40}]", 1)))
+  played = play(List.filled_by(40, n => "[s {n}]").join(""), ring, deadline: 10)
+  expect played.written == List.filled(40, (1, "(s)"))
+}
+
 test "a fragment that only leads to a ring is shown" {
   played =
     play("[a]", [("a", prints("<[b]>", 10)), ("b", prints("B[c]", 10)), ("c", prints("C[b]", 10))])
