@@ -1,6 +1,8 @@
 // Compares the Assembly with a second model, in which any command may include any other. This one
 // grows the tree of slots a millisecond at a time, and looks at every slot each time.
+import random
 import ./model { Draw, Include, Newspaper, Outcome, Plan }
+import ./playback { Script, play, prints }
 
 type Holds = nothing_yet | settled(at: Int, text: Text) | abandoned
 
@@ -198,4 +200,47 @@ test "of two rings that close together, the inner one cuts the outer only if it'
 
   expect right_outcomes(paper).map(outcome => outcome.written[0].1).join(" or ") == pages
   expect right_outcomes(paper).has(paper.played())
+}
+
+// The model can't grow a tree this large, but the right page is plain. Each fragment includes the
+// next several times, so every chain from one of them leads back to it before any other repeats.
+test "a ring is refused promptly, however long it is and however its slots multiply" (seed: u32) {
+  var rng = random.new(seed)
+  length = 2 + rng.below(40)
+  var scripts: List<(Text, Script)> = [("logo", prints("L", 1 + rng.below(9)))]
+  var page = "", expected = "", slowest_chain = 1
+  for n in 0..length {
+    var tags = List.filled(2 + rng.below(2), "[s {(n + 1) % length}]")
+    tags.append(List.filled(rng.below(3), "[logo]"))
+    rng.shuffle(edit tags)
+
+    // The last tags come a little after the first.
+    (split, at) = (rng.below(tags.size), 1 + rng.below(3))
+    chunks: List<(Int, Text)> = [
+      (at, "S" + tags[..split].join("")),
+      (at + 1, tags[split..].join("")),
+    ]
+    scripts.push(("s {n}", Script { prints: chunks, exits_at: at + 1 + rng.below(3) }))
+    slowest_chain += at + 1
+
+    // A fragment that only leads to the ring is shown.
+    scripts.push(("box {n}", prints("<[s {n}]>", 1)))
+    match rng.below(if n == 0 { 2 } else { 4 }) {
+      0 => {
+        page.add("[s {n}]")
+        expected.add("(s)")
+      }
+      1 => {
+        page.add("[box {n}]")
+        expected.add("<(s)>")
+      }
+      else => {}
+    }
+  }
+
+  played = play(page, scripts, deadline: 400, steps: 500)
+  expect played.written.map(((_, text)) => text).join("") == expected
+
+  // A slot that was opened before the ring closed takes about as long to clear away as to open.
+  expect played.written.all(((at, _)) => at <= 2 * slowest_chain)
 }
