@@ -96,7 +96,7 @@ and no open slot is written. A slip there would stop the program with a panic.
 - That a fragment which was in time is shown, and at once; that a failure or a ring brings its
   fallback at once; and which fragment of a ring is refused. src/model.tests compares random pages
   with an independent model. src/rings.tests has a second one for pages with rings, which allows
-  either order only when two refusals tie.
+  either order only when two refusals tie. It also draws rings that are too large for a model.
 - The event loop, which joins the proved steps: it reads the clock, starts and stops processes,
   reports their output and passes portions to the writer. src/main.tests compares the real main
   with the first model on a simulated machine, on pages with no rings and no ties, and runs it

@@ -1,6 +1,7 @@
 // Decides what happens to a page as time passes and its commands print and exit. It's told the time
 // and the news, and is asked what to start, stop and write, so it uses no ports.
 import ./board { Board, Failure, Piece, Reason, Run, RunId, Slot, SlotId }
+import ./lookahead { Lookahead }
 import ./scanner { Part, Scanner, source }
 import ./tags { Name }
 
@@ -32,6 +33,8 @@ pub type Assembly {
   // The slots whose commands have news for them, and then the new slots. In that order, a flood of
   // new slots doesn't hold up the rest of the page.
   to_visit: Deque<SlotId> = Deque(),
+  // Picks out the new slots that lead round a ring, which go to the front instead.
+  lookahead: Lookahead = Lookahead.new(),
   // The runs that have lost a slot, and so may have to be stopped.
   maybe_unwanted: List<RunId> = [],
   // The runs that failed because of what they printed, and whose processes are still going.
@@ -208,6 +211,7 @@ pub fn Assembly.record_output(edit self, run: RunId, chunk: [u8]) {
     proof_only(@printed.with_entry(run, Output { bytes: printed_by(@printed, run) + chunk }))
   if parts.is_empty() { return }
   @board.add_output(run, parts)
+  @lookahead.note_output()
   visit_soon(edit @to_visit, @board.runs[run].waiting)
 }
 
@@ -253,8 +257,9 @@ fn visit_soon(edit to_visit: Deque<SlotId>, waiting: Set<SlotId>) {
 // each include the next one twice make any number of slots, so this returns after `max_steps`, and
 // the deadlines can still be kept.
 pub fn Assembly.catch_up(edit self, max_steps: Int) {
-  for _ in 0..max_steps {
-    if @to_visit.is_empty() { return }
+  var steps = 0
+  while steps < max_steps and not @to_visit.is_empty() {
+    steps += 1 + @lookahead.prepare(@board, @to_visit[0])
     @visit_first()
   }
 }
@@ -271,7 +276,11 @@ fn Assembly.visit_first(edit self) {
       :text => {}
       :opened(nested) => {
         watch_deadline(edit @expiries, @board.slots, nested)
-        @to_visit.push_back(nested)
+        if @lookahead.follows(@board, nested) {
+          @to_visit.push_front(nested)
+        } else {
+          @to_visit.push_back(nested)
+        }
       }
       :repeats(outer) => @fall_back(outer, :includes_itself(id), @now)
     }

@@ -185,11 +185,14 @@ pub fn Board.new(deadline: Duration) -> Board { Board { deadline } }
 
 pub fn Board.is_open(self, id: SlotId) -> Bool { @slots[id].state is :open }
 
+pub fn Board.run_to_share(self, request: Request) -> RunId? {
+  latest = try @latest_runs.get(request)
+  if @runs[latest].state is :stopped { none } else { latest }
+}
+
 // Returns the run that answers a request, and adds one if there's none to share.
 fn Board.run_for(edit self, request: Request) -> RunId {
-  if @latest_runs.get(request) is some(shared) and @runs[shared].state is not :stopped {
-    return shared
-  }
+  if @run_to_share(request) is some(shared) { return shared }
 
   @runs.push(Run { request })
   added = RunId.at(@runs, @runs.size - 1)
