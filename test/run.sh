@@ -130,3 +130,10 @@ echo "The report can go to a pipe."
 page 'text'
 { "$PROGRAM" site --report /dev/fd/3 3>&1 > /dev/null; } | cat > out
 grep -q 'held up by' out || fail "the report didn't arrive"
+
+echo "The report can't replace a command, though fragments/ is a link."
+mv site/fragments shared
+ln -s ../shared site/fragments
+code=0
+"$PROGRAM" site --report site/fragments/show > out 2> err || code=$?
+[ "$code" = 2 ] && grep -q printf shared/show || fail "exit code $code: $(cat shared/show)"
