@@ -27,6 +27,6 @@
 - A command that can't start, as when the system is out of processes, fails.
 - A tag ends at the first `-->`, even in quotes. A bad tag in a command's output fails that command. One in the page stops the program before anything is run or written.
 - A name has only ASCII letters, digits, `_`, `-` and `.`, and doesn't begin with `-` or `.`.
-- A fallback is written as it is, and tags in it aren't filled. Neither it nor the page can be a link that leaves the folder, though a command can.
+- A fallback is written as it is, and tags in it aren't filled. It can't be a link that leaves fallbacks/, nor the page one that leaves the folder. A command can be a link to anywhere, and so can fragments/ and fallbacks/ themselves.
 - Only the deadline limits the total number of slots and commands. Fragments that multiply into millions of slots can take gigabytes, and seconds past the deadline to write and report.
-- The report has no rows for blank text, or for the slots inside one that fell back. It names writing as a holdup from 10 ms. It can't be saved over the page, or in fragments/ or fallbacks/.
+- The report has no rows for blank text, or for the slots inside one that fell back. It names writing as a holdup from 10 ms. It can't be saved over the page, or in fragments/ or fallbacks/. A file elsewhere, which a link in one of those leads to, is protected only under that link's name.

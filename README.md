@@ -104,8 +104,8 @@ and no open slot is written. A slip there would stop the program with a panic.
 - What a tag means, which tags are mistakes, and that one is found when it's split between chunks.
 - The report's times and words. src/report.tests checks each row against the first model.
 - Real processes and signals. test/run.sh checks that no process is left behind,
-  test/descriptors.sh that fallbacks can be read however many commands there are, and
-  test/large.sh tries large pages.
+  test/descriptors.sh that fallbacks can be read however many commands there are,
+  test/links.sh that the report can't overwrite an input, and test/large.sh tries large pages.
 
 Nothing checks that the loop still gets its turn while millions of slots are being opened, or while
 a huge portion is being written to a file.

@@ -2,7 +2,8 @@ stet 55 sha384:26ddffcae810c9e652173bd82c143449b901fbec22662ef3d37be99e9c436ea6b
 
 // All that this program may access. If its code needs more, stet check says what to add.
 limits src/main.stet
-  may read $1
+  // The two folders are listed so that they may be links, and the report is still kept out of them.
+  may read $1, $1/fragments, $1/fallbacks
   may edit $--report
   // The command's name comes from a tag. src/site.stet looks for it only in fragments/.
   may run anything

@@ -1,5 +1,6 @@
 // The folder that a page is made from. It has page.html, fragments/ and fallbacks/.
 import exec
+import file_details
 import io
 import ./tags { Name, Request }
 
@@ -16,10 +17,21 @@ pub fn Site.page_file(self) -> Path { "{@folder}/page.html" }
 pub fn Site.read_fallback(self, name: Name) -> List<u8> { io.read("{@folder}/fallbacks/{name}") }
 
 pub fn Site.has_input(self, path: Path) -> Bool {
-  inputs: [Path; 3] = [@page_file(), "{@folder}/fragments", "{@folder}/fallbacks"]
+  folders: [Path; 2] = ["{@folder}/fragments", "{@folder}/fallbacks"]
+  leads_into(path, @page_file())
+    or folders.any(folder => leads_into(path, folder) or is_entry_of(path, folder))
+}
 
+fn leads_into(path: Path, place: Path) -> Bool {
   // A pipe's path, such as /dev/fd/63, leads nowhere that this program may look.
-  inputs.any(input => io.is_within(path, input) catch io.Error { reason: :denied, .. } { false })
+  io.is_within(path, place) catch io.Error { reason: :denied, .. } { false }
+}
+
+// This finds a link that's in the folder, wherever it leads.
+fn is_entry_of(path: Path, folder: Path) -> Bool {
+  name = path.name() else return false
+  entry = file_details.metadata("{folder}/{name}", follow: false) else return false
+  file_details.metadata(path, follow: false) is some(found) and found.is_same_file(entry)
 }
 
 // A fragment's output chooses requests, so only the programs in fragments/ can be started, and no
