@@ -137,3 +137,8 @@ ln -s ../shared site/fragments
 code=0
 "$PROGRAM" site --report site/fragments/show > out 2> err || code=$?
 [ "$code" = 2 ] && grep -q printf shared/show || fail "exit code $code: $(cat shared/show)"
+
+echo "The exit code says so if the report is lost on standard error."
+code=0
+"$PROGRAM" site > out 2> /dev/full || code=$?
+[ "$code" = 3 ] && [ "$(cat out)" = text ] || fail "exit code $code, and '$(cat out)'"
