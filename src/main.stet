@@ -69,8 +69,11 @@ fn assemble(edit assembly: Assembly, site: Site) -> Writer {
 }
 
 fn write_report(text: Str, file: Path?) {
-  if file is none { return io.print_error(text) }
-  io.save_or_print(file, add => add("{text}\n"))
+  if file is some(path) {
+    io.save_or_print(path, add => add("{text}\n"))
+  } else if Stderr.write("{text}\n") is :failed(reason) {
+    fail io.Error { path: "standard error", reason }
+  }
 }
 
 fn publish(site: Site, deadline: Duration, max_output: Int?, report_file: Path?) -> u8 {
