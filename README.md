@@ -71,14 +71,16 @@ nothing of a run that panics or runs out of memory.
 **Fallbacks and rings.**
 - A slot falls back only if it's late, its command failed, the slot around it fell back, or its
   request was printed again by its own command or by one inside a slot with that request.
-- No slot is ever inside another with the same request.
+- No slot is ever inside another with the same request. That a ring is found before its slots run
+  out of time is only tested.
 
 **Shared commands.**
 - Apart from runs that were stopped, a request has one run.
 - The loop is told to stop a command only if it has failed or no slot is waiting for it. None is
   given up as unwanted while an open slot has yet to take in a tag that has been read.
 - Once the slots have caught up and there's nothing more to stop, every run that's still marked as
-  running has a slot waiting for it.
+  running has a slot waiting for it. That each command is really started, and really stopped, is
+  only tested.
 
 **Blame,** given the times that were recorded.
 - The portion above that's picked was really ready later, and was the last of those above.
@@ -108,4 +110,5 @@ and no open slot is written. A slip there would stop the program with a panic.
   test/links.sh that the report can't overwrite an input, and test/large.sh tries large pages.
 
 Nothing checks that the loop still gets its turn while millions of slots are being opened, or while
-a huge portion is being written to a file.
+a huge portion is being written to a file. And a fragment that asks for more slots or commands than
+the machine can handle in time can make other fragments miss their deadlines (see NOTES.md).
